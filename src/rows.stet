@@ -1,0 +1,19 @@
+// Arithmetic on rows of numbers, such as spectra.
+
+import math
+
+pub type Row = List<F64>
+
+pub fn mean(numbers: [F64]) -> F64 {
+  require not numbers.is_empty()
+
+  math.sum(numbers) / F64(numbers.size)
+}
+
+pub fn sum_of_squares(numbers: [F64]) -> F64 { math.dot(numbers, numbers) }
+
+pub fn add_scaled(edit target: [F64], scale: F64, source: [F64]) {
+  require target.size == source.size
+
+  for i in 0..target.size { target[i] += scale * source[i] }
+}
