@@ -27,6 +27,8 @@ pub type Problem =
   | unprintable_name(Text)
   | bad_protein(Text)
   | bad_absorbance(wavelength: F64, cell: Text)
+  | respelled(name: Text, earlier: Text)
+  | two_sites(sample: Text)
 
 BadFile is Shown {
   fn text(self) -> LogLine {
@@ -38,6 +40,8 @@ BadFile is Shown {
       :unprintable_name(name) => "the name {name} has a control character"
       :bad_protein(cell) => "protein must be a percentage above 0 and below 100, and is {cell}"
       :bad_absorbance(wavelength, cell) => "the absorbance at {wavelength} isn't a number: {cell}"
+      :respelled(name, earlier) => "{name} was spelled {earlier} on an earlier line"
+      :two_sites(sample) => "sample {sample} has another site on an earlier line"
     }
 
     "line {@line}: {reason}"

@@ -1,0 +1,53 @@
+// Gathers the repeat scans of each sample, which are the rows that have its name.
+
+import unicode
+import ./spectra { BadFile, Scan }
+
+pub data Sample { site: Text, scans: List<Scan> }
+
+pub type Samples { pub readonly by_name: Map<Text, Sample> }
+  // A sample has only its own scans, and they all come from one site.
+  claim every name, sample in @by_name {
+    not sample.scans.is_empty()
+      and every scan in sample.scans { scan.sample == name and scan.site == sample.site }
+  }
+
+// The samples are in the order of their first scans.
+pub fn gather(scans: [Scan]) -> Samples {
+  // No sample is left out, and no scan is lost.
+  claim if succeeds {
+    every scan in scans { result.by_name.has(scan.sample) }
+  }
+
+  claim if succeeds {
+    result.by_name.values().sum(sample => sample.scans.size) == scans.size
+  }
+
+  check_spellings(scans)
+  var by_name = Map<Text, Sample>()
+  for scan in scans {
+    edit sample = by_name.get_or_insert(scan.sample, Sample { site: scan.site, scans: [] })
+    if sample.site != scan.site {
+      fail BadFile { line: scan.line, problem: :two_sites(scan.sample) }
+    }
+
+    sample.scans.push(scan)
+  }
+
+  Samples { by_name }
+}
+
+// Taking "a1" and "A1" for two names could split one sample or site, and taking them for one could
+// mix two growers' loads. So neither is guessed.
+fn check_spellings(scans: [Scan]) {
+  var samples = Map<Text, Text>(), sites = Map<Text, Text>()
+  for scan in scans {
+    check_spelling(edit samples, scan.sample, scan.line)
+    check_spelling(edit sites, scan.site, scan.line)
+  }
+}
+
+fn check_spelling(edit spellings: Map<Text, Text>, name: Str, line: Int) {
+  earlier = spellings.get_or_insert(unicode.name_key(name), name)
+  if earlier != name { fail BadFile { line, problem: :respelled(name, earlier) } }
+}
