@@ -29,6 +29,10 @@ pub type Problem =
   | bad_absorbance(wavelength: F64, cell: Text)
   | respelled(name: Text, earlier: Text)
   | two_sites(sample: Text)
+  | no_site
+  | no_protein
+  | two_proteins(sample: Text)
+  | flat_spectrum
 
 BadFile is Shown {
   fn text(self) -> LogLine {
@@ -42,6 +46,10 @@ BadFile is Shown {
       :bad_absorbance(wavelength, cell) => "the absorbance at {wavelength} isn't a number: {cell}"
       :respelled(name, earlier) => "{name} was spelled {earlier} on an earlier line"
       :two_sites(sample) => "sample {sample} has another site on an earlier line"
+      :no_site => "a calibration scan needs a site"
+      :no_protein => "a calibration scan needs a protein result"
+      :two_proteins(sample) => "sample {sample} has another protein result on an earlier line"
+      :flat_spectrum => "the spectrum is flat"
     }
 
     "line {@line}: {reason}"

@@ -1,0 +1,97 @@
+// The samples that have laboratory results, and how they're split between training and testing.
+
+import ./preprocess { Preprocessor }
+import ./rows { Row, mean_row }
+import ./samples { Sample, Samples }
+import ./spectra { BadFile, Protein }
+
+pub data Reference {
+  name: Text,
+  site: Text,
+  protein: Protein,
+  scans: List<Row>,  // corrected and smoothed
+  mean_scan: Row,    // Training uses this, so a sample counts once however often it was scanned.
+}
+
+pub type References { pub readonly all: List<Reference> }
+  // All of a sample's scans are in one item.
+  claim every i in 0..@all.size {
+    every j in 0..i { @all[i].name != @all[j].name }
+  }
+
+pub fn prepare(samples: Samples, preprocessor: Preprocessor) -> References {
+  claim if succeeds { result.all.size == samples.by_name.size }
+
+  var all = List<Reference>()
+  for name, sample in samples.by_name { all.push(prepare_sample(name, sample, preprocessor)) }
+  References { all }
+}
+
+fn prepare_sample(name: Str, sample: Sample, preprocessor: Preprocessor) -> Reference {
+  require not sample.scans.is_empty()
+  claim if succeeds {
+    result.name == name and result.site == sample.site and result.scans.size == sample.scans.size
+  }
+
+  line = sample.scans[0].line
+  if sample.site.is_empty() { fail BadFile { line, problem: :no_site } }
+  protein = sample.scans[0].protein else fail BadFile { line, problem: :no_protein }
+
+  scans = sample.scans.map(scan => {
+    repeated = scan.protein else fail BadFile { line: scan.line, problem: :no_protein }
+    if repeated != protein {
+      fail BadFile { line: scan.line, problem: :two_proteins(name) }
+    }
+
+    preprocessor.apply(scan.absorbances)
+      else fail BadFile { line: scan.line, problem: :flat_spectrum }
+  })
+
+  Reference { name, site: sample.site, protein, scans, mean_scan: mean_row(scans) }
+}
+
+// Each site is listed once, in the order of its first sample.
+pub fn References.sites(self) -> List<Text> {
+  claim every reference in @all { result.has(reference.site) }
+
+  var sites = List<Text>()
+  for reference in @all { sites.push_unique(reference.site) }
+  sites
+}
+
+pub type Fold {
+  pub readonly training: List<read Reference>,
+  pub readonly testing: List<read Reference>,
+}
+  // No sample and no site is on both sides.
+  claim every learned in @training {
+    every tested in @testing { learned.name != tested.name and learned.site != tested.site }
+  }
+
+pub fn References.hold_out(self, site: Str) -> Fold {
+  from self
+
+  // The whole site is tested, and everything else is learned from.
+  claim every tested in result.testing { tested.site == site }
+  claim result.testing.size == @all.count(reference => reference.site == site)
+  claim result.training.size + result.testing.size == @all.size
+
+  var training = List<read Reference>(), testing = List<read Reference>()
+  for at, reference in @all {
+    invariant every learned in training {
+      learned.site != site and @all[..at].any(earlier => earlier.name == learned.name)
+    }
+
+    invariant every tested in testing {
+      tested.site == site and @all[..at].any(earlier => earlier.name == tested.name)
+    }
+
+    invariant every learned in training {
+      every tested in testing { learned.name != tested.name }
+    }
+
+    if reference.site == site { testing.push(reference) } else { training.push(reference) }
+  }
+
+  Fold { training, testing }
+}
