@@ -1,0 +1,67 @@
+// Cross-validation: holds out each site in turn, and chooses the number of factors from the errors.
+
+import parallel
+import ./pls { Reading }
+import ./references { Fold, References }
+import ./rows { mean }
+
+// More factors must do better than this ratio to be worth it, since they also fit more noise.
+const close_enough = 1.05
+
+// How one sample was read by the fit that never saw its site.
+pub data Trial {
+  sample: Text,
+  site: Text,
+  protein: F64,                // the laboratory's result
+  scans: List<List<Reading>>,  // for each scan, its readings by the number of factors
+}
+
+pub fn Trial.readings(self, factors: Size) -> List<Reading> { @scans.map(scan => scan[factors]) }
+
+fn Trial.errors(self, factors: Size) -> List<F64> {
+  @readings(factors).map(reading => reading.protein - @protein)
+}
+
+// Returns a trial for each sample. There must be at least two sites.
+pub fn cross_validate(references: References, max_factors: Size) -> List<Trial> {
+  by_site =
+    parallel.map(references.sites(), site => test_fold(references.hold_out(site), max_factors))
+  by_site.flat_map(trials => trials)
+}
+
+fn test_fold(fold: Fold, max_factors: Size) -> List<Trial> {
+  regression = pls.fit(
+    fold.training.map(reference => reference.mean_scan),
+    fold.training.map(reference => F64(reference.protein)),
+    max_factors,
+  )
+
+  fold.testing.map(reference => Trial {
+    sample: reference.name,
+    site: reference.site,
+    protein: reference.protein,
+    scans: reference.scans.map(scan => regression.read_by_factors(scan)),
+  })
+}
+
+// The root-mean-square error of one scan. Each sample counts the same, however many scans it has.
+pub fn typical_error(trials: [Trial], factors: Size) -> F64 {
+  mean(trials.map(trial => mean(trial.errors(factors).map(error => error * error)))).sqrt()
+}
+
+// The mean error, which is positive if the estimates are too high.
+pub fn bias(trials: [Trial], factors: Size) -> F64 {
+  mean(trials.map(trial => mean(trial.errors(factors))))
+}
+
+// Item n is the typical error with n factors. It stops at the most that every site's fit found.
+pub fn errors_by_factors(trials: [Trial]) -> List<F64> {
+  count = trials.map(trial => trial.scans[0].size).min() else panic("there are no trials")
+  List.filled_by(count, factors => typical_error(trials, factors))
+}
+
+// The fewest factors whose error is close to the best. With 0, the spectra are no help.
+pub fn choose_factors(errors: [F64]) -> Size {
+  best = errors.min() else panic("the error with no factors is always there")
+  errors.find_where(error => error <= close_enough * best) else panic("the best is close to itself")
+}

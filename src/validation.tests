@@ -1,0 +1,67 @@
+import ./preprocess { Preprocessor }
+import ./references
+import ./samples
+import ./spectra
+import ./wheat
+
+fn trials_of(text: Str) -> List<Trial> {
+  file = spectra.parse(text)
+  prepared = references.prepare(samples.gather(file.scans), Preprocessor(file.wavelengths, 11))
+  cross_validate(prepared, 8)
+}
+
+test choose_factors {
+  [2.0]                       => 0
+  [2.0, 1.95, 2.5]            => 0
+  [2.0, 1.0, 0.3, 0.29, 0.4]  => 2
+  [2.0, 1.0, 0.32, 0.29, 0.4] => 3
+  [2.0, 0.5, 0.9, 0.2]        => 3
+  [2.0, 0.0, 0.0]             => 1
+}
+
+fn trial(protein: F64, estimates: [F64]) -> Trial {
+  scans = estimates.map(estimate => List.filled(1, Reading {
+    protein: estimate,
+    distance: 0.0,
+    residual: 0.0,
+  }))
+
+  Trial { sample: "A", site: "North", protein, scans }
+}
+
+test "a sample counts the same however often it was scanned" {
+  trials = [trial(10.0, [11.0]), trial(12.0, [5.0, 5.0, 5.0])]
+  expect typical_error(trials, 0) == 5.0
+  expect bias(trials, 0) == -3.0
+}
+
+test "every sample is tested once, and a few factors read it well" (seed: u32) {
+  trials = trials_of(wheat.calibration_file(seed))
+  expect trials.size == 60 and Set.of(trials.map(trial => trial.sample)).size == 60
+
+  errors = errors_by_factors(trials)
+  expect errors.size == 9 and errors[0] > 1.0
+  expect errors[choose_factors(errors)] < 0.25
+}
+
+test "nothing about a site affects how it's read when it's held out" {
+  honest = wheat.calibration_file(1)
+
+  // Every Crewe result goes up by a tenth of itself, and the site gains a wild sample.
+  var altered = honest.lines().map(line => {
+    var cells = line.split(',').map(cell => "{cell}")
+    if cells[1] == "Crewe" {
+      cells[2] = "{1.1 * (cells[2].to_float() else panic("a number"))}"
+    }
+
+    cells.join(",")
+  })
+
+  altered.push("C99,Crewe,50,{wheat.cells(wheat.wavelengths)}")
+
+  before = trials_of(honest)
+  after = trials_of(altered.join("\n")).filter(trial => trial.sample != "C99")
+  for i, trial in before {
+    expect (after[i].scans == trial.scans) == (trial.site == "Crewe")
+  }
+}
