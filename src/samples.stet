@@ -14,9 +14,12 @@ pub type Samples { pub readonly by_name: Map<Text, Sample> }
 
 // The samples are in the order of their first scans.
 pub fn gather(scans: [Scan]) -> Samples {
-  // No sample is left out, and no scan is lost.
+  // Every scan is with its sample, and is there just once.
   claim if succeeds {
-    every scan in scans { result.by_name.has(scan.sample) }
+    every scan in scans {
+      result.by_name.get(scan.sample) is some(sample)
+        and any kept in sample.scans { identical(kept, scan) }
+    }
   }
 
   claim if succeeds {

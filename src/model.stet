@@ -1,0 +1,112 @@
+// A finished calibration, and the answers that it gives for new loads.
+
+import ./pls { Reading, Regression }
+import ./preprocess { Preprocessor, Window }
+import ./samples
+import ./spectra { Scan, Spectra }
+import ./verdict { Limits, Verdict }
+
+pub data Model { wavelengths: List<F64>, window: Window, limits: Limits, regression: Regression }
+
+pub data Answer { sample: Text, scan_count: Size, verdict: Verdict }
+
+pub type WrongWavelengths =
+  | count(found: Size, expected: Size)
+  | value(position: Size, found: F64, expected: F64)
+
+WrongWavelengths is Shown {
+  fn text(self) -> LogLine {
+    difference: LogLine = match self {
+      :count(found, expected) => "there are {found}, and the model has {expected}"
+      :value(at, found, expected) => "number {at + 1} is {found}, and the model's is {expected}"
+    }
+
+    "the wavelengths differ from the model's: {difference}"
+  }
+}
+
+// There's no tolerance, since a shifted wavelength gives a wrong figure that looks plausible.
+fn Model.check_wavelengths(self, wavelengths: [F64]) {
+  claim succeeds == (wavelengths == @wavelengths)
+
+  if wavelengths.size != @wavelengths.size {
+    fail WrongWavelengths.count(wavelengths.size, @wavelengths.size)
+  }
+
+  for at, found in wavelengths {
+    if found != @wavelengths[at] { fail WrongWavelengths.value(at, found, @wavelengths[at]) }
+  }
+}
+
+// Returns none for a flat spectrum.
+fn Model.read(self, preprocessor: Preprocessor, absorbances: [F64]) -> Reading? {
+  @regression.read(try preprocessor.apply(absorbances))
+}
+
+spec fn Model.is_familiar(self, preprocessor: Preprocessor, scan: Scan) -> Bool {
+  @read(preprocessor, scan.absorbances) is some(reading)
+    and reading.residual <= @limits.residual
+    and reading.distance <= @limits.distance
+}
+
+fn Model.judge(self, preprocessor: Preprocessor, scans: [Scan]) -> Verdict {
+  require not scans.is_empty()
+  claim if result is :estimate(_) {
+    every scan in scans { @is_familiar(preprocessor, scan) }
+  }
+
+  @limits.judge(scans.map(scan => @read(preprocessor, scan.absorbances)))
+}
+
+pub fn Model.assess(self, loads: Spectra) -> List<Answer> {
+  claim if loads.wavelengths != @wavelengths { fails WrongWavelengths }
+
+  // Every load gets one answer.
+  claim if succeeds {
+    every scan in loads.scans { result.any(answer => answer.sample == scan.sample) }
+  }
+
+  claim if succeeds {
+    every i in 0..result.size {
+      every j in 0..i { result[i].sample != result[j].sample }
+    }
+  }
+
+  // A load gets no figure if any row with its name is flat or past a limit.
+  claim if succeeds {
+    every answer in result {
+      every scan in loads.scans {
+        if answer.verdict is :estimate(_) and scan.sample == answer.sample {
+          @is_familiar(Preprocessor(@wavelengths, @window), scan)
+        }
+      }
+    }
+  }
+
+  @check_wavelengths(loads.wavelengths)
+  preprocessor = Preprocessor(@wavelengths, @window)
+  var answers = List<Answer>()
+  for sample, load in samples.gather(loads.scans).by_name {
+    invariant every answer in answers {
+      every scan in loads.scans {
+        if answer.verdict is :estimate(_) and scan.sample == answer.sample {
+          @is_familiar(preprocessor, scan)
+        }
+      }
+    }
+
+    prove every scan in loads.scans {
+      if scan.sample == sample {
+        any kept in load.scans { identical(kept, scan) }
+      }
+    }
+
+    answers.push(Answer {
+      sample,
+      scan_count: load.scans.size,
+      verdict: @judge(preprocessor, load.scans),
+    })
+  }
+
+  answers
+}

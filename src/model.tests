@@ -1,0 +1,61 @@
+import ./pls { Factor }
+import ./spectra
+
+// It reads protein from the middle wavelength, and a straight rising spectrum as 12.
+const model = Model {
+  wavelengths: [850.0, 852.0, 854.0, 856.0, 858.0],
+  window: 5,
+  limits: Limits {
+    distance: 9.0,
+    residual: 0.5,
+    lowest_protein: 9.0,
+    highest_protein: 15.0,
+    repeat_gap: 0.5,
+  },
+  regression: Regression {
+    mean_spectrum: [-1.26, -0.63, 0.0, 0.63, 1.26],
+    mean_protein: 12.0,
+    factors: [
+      Factor {
+        weights: [0.0, 0.0, 1.0, 0.0, 0.0],
+        loadings: [-2.0, 0.5, 1.0, 0.5, -2.0],
+        slope: 10.0,
+        score_variance: 1.0,
+      },
+    ],
+  },
+}
+
+fn assess(text: Str) -> List<Answer> { model.assess(spectra.parse(text)) }
+
+test "each load gets one answer, in the order of arrival" {
+  answers = assess("""
+    sample,850,852,854,856,858
+    rising,1,2,3,4,5
+    falling,5,4,3,2,1
+    flat,1,1,1,1,1
+    rising,2,4,6,8,10
+    """)
+
+  expect answers.size == 3
+  expect answers[0] is Answer { sample: "rising", scan_count: 2, verdict: :estimate(protein) }
+    and protein.is_near(12.0, 1e-9)
+  expect answers[1]
+    == Answer { sample: "falling", scan_count: 1, verdict: :laboratory(:unexplained) }
+  expect answers[2] == Answer { sample: "flat", scan_count: 1, verdict: :laboratory(:flat) }
+}
+
+test "wavelengths are compared as numbers" {
+  expect assess("sample,850.0,852.00,8.54e2,856,858\nA,1,2,3,4,5\n").size == 1
+}
+
+test "any other wavelengths are refused, even with no loads" {
+  expect assess("sample,850,852,854,856\n") fails WrongWavelengths.count(4, 5)
+  expect assess("sample,850,852,854,856,858,860\n") fails WrongWavelengths.count(6, 5)
+  expect assess("sample,858,856,854,852,850\n") fails WrongWavelengths.value(0, _, _)
+  expect assess("sample,850,852,854,856,858.001\nA,1,2,3,4,5\n") fails WrongWavelengths.value(
+    4,
+    _,
+    _,
+  )
+}
