@@ -3,8 +3,9 @@
 ## Open questions
 - **What is a sample that's listed at two sites?** Holding out either site would split its scans, and
   it may just as well be two loads with one ticket number. The file is refused.
-- **How unlike is "too unlike"?** The spec gives no figure. The limits come from how the calibration's
-  own scans look when their site is held out, so sites that differ a lot make them wider.
+- **How unlike is "too unlike"?** The spec gives no figure. The limits are three robust
+  standard deviations above the calibration's own scans. With 60 simulated samples, that and the
+  protein range send about one ordinary load in twenty to the laboratory.
 - **Should odd calibration samples be dropped?** They're named in the report and kept, since only a
   person can tell a bad scan from rare wheat.
 

@@ -8,6 +8,9 @@ import ./rows { mean }
 // More factors must do better than this ratio to be worth it, since they also fit more noise.
 const close_enough = 1.05
 
+// An error that's this many times the typical one suggests a bad scan or a mistyped result.
+const suspicious = 3.0
+
 // How one sample was read by the fit that never saw its site.
 pub data Trial {
   sample: Text,
@@ -52,6 +55,12 @@ pub fn typical_error(trials: [Trial], factors: Size) -> F64 {
 // The mean error, which is positive if the estimates are too high.
 pub fn bias(trials: [Trial], factors: Size) -> F64 {
   mean(trials.map(trial => mean(trial.errors(factors))))
+}
+
+// The samples that were read much worse than the others.
+pub fn misread(trials: [Trial], factors: Size) -> List<Trial> {
+  limit = suspicious * typical_error(trials, factors)
+  trials.filter(trial => trial.errors(factors).any(error => error.abs() > limit))
 }
 
 // Item n is the typical error with n factors. It stops at the most that every site's fit found.

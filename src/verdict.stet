@@ -29,14 +29,13 @@ pub table Reason | message: Str {
   out_of_range   | "protein is outside the calibrated range"
 }
 
-// The readings have to be held-out ones. A fit explains its own samples better than any new load,
-// so limits from those would turn ordinary wheat away.
-pub fn Limits.learn(held_out: [Reading], proteins: [Protein], typical_error: F64) -> Limits {
-  require not held_out.is_empty(), not proteins.is_empty()
+// Takes the readings of the calibration's own scans.
+pub fn Limits.learn(readings: [Reading], proteins: [Protein], typical_error: F64) -> Limits {
+  require not readings.is_empty(), not proteins.is_empty()
 
   Limits {
-    distance: upper_limit(held_out.map(reading => reading.distance)),
-    residual: upper_limit(held_out.map(reading => reading.residual)),
+    distance: upper_limit(readings.map(reading => reading.distance)),
+    residual: upper_limit(readings.map(reading => reading.residual)),
     lowest_protein: proteins.min() else panic("there are proteins"),
     highest_protein: proteins.max() else panic("there are proteins"),
     repeat_gap: deviations * typical_error,
@@ -53,7 +52,7 @@ fn upper_limit(sums_of_squares: [F64]) -> F64 {
 }
 
 fn median(numbers: [F64]) -> F64 {
-  (sorted.quantiles(numbers, [0.5]) else panic("a held-out reading isn't a number"))[0]
+  (sorted.quantiles(numbers, [0.5]) else panic("a calibration reading isn't a number"))[0]
 }
 
 // Why a scan is too unlike the calibration set, if it is. Each test is written so that NaN fails.

@@ -39,8 +39,8 @@ test "a distance or a residual that isn't a number is past its limit" {
 }
 
 test "learns each limit from its own numbers" {
-  held_out = [1.0, 8.0, 27.0].map(x => Reading { protein: 0.0, distance: x, residual: x / 8.0 })
-  learned = Limits.learn(held_out, [12.0, 9.5, 14.0], 0.25)
+  readings = [1.0, 8.0, 27.0].map(x => Reading { protein: 0.0, distance: x, residual: x / 8.0 })
+  learned = Limits.learn(readings, [12.0, 9.5, 14.0], 0.25)
   expect learned.distance.is_near(268.06, 0.01)  // (2 + 3 × 1.4826)³
   expect learned.residual.is_near(268.06 / 8.0, 0.01)
   expect learned.lowest_protein == 9.5 and learned.highest_protein == 14.0

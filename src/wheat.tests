@@ -64,3 +64,10 @@ pub fn calibration_file(seed: u32) -> Text {
   var laboratory = random.stream(seed, 1)
   labeled_file(seed, grain => grain.protein + 0.1 * laboratory.normal())
 }
+
+// One scan of each grain, named by its position.
+pub fn loads_file(grains: [Grain], edit rng: random.Rng) -> Text {
+  var file = "sample,{cells(wavelengths)}\n"
+  for i, grain in grains { file.add("{i},{cells(grain.scan(edit rng))}\n") }
+  file
+}

@@ -1,0 +1,73 @@
+// Turns spectra with laboratory results into a model.
+
+import ./model { Model }
+import ./pls { Regression }
+import ./preprocess { Preprocessor, Window }
+import ./references { References }
+import ./samples
+import ./spectra { Spectra }
+import ./validation { Trial }
+import ./verdict { Limits }
+
+pub data Calibration {
+  model: Model,
+  references: References,
+  trials: List<Trial>,
+  errors: List<F64>,  // held out, by the number of factors
+}
+
+pub type Refusal = too_few_wavelengths | unordered | too_few_sites | no_signal(suspects: List<Text>)
+
+Refusal is Shown {
+  fn text(self) -> LogLine {
+    match self {
+      :too_few_wavelengths => "there are fewer wavelengths than the smoothing window needs"
+      :unordered => "the wavelengths must rise or fall from left to right, with no repeats"
+      :too_few_sites => "holding out a site needs samples from at least two sites"
+      :no_signal(suspects) => {
+        var line: LogLine = "at held-out sites, the spectra do little or no better than guessing"
+        for sample in suspects { line = "{line}; recheck sample {sample}" }
+        line
+      }
+    }
+  }
+}
+
+pub fn calibrate(file: Spectra, window: Window, max_factors: Size) -> Calibration {
+  claim if succeeds { identical(result.model.wavelengths, file.wavelengths) }
+
+  if file.wavelengths.size < window { fail Refusal.too_few_wavelengths }
+  if not preprocess.is_in_order(file.wavelengths) { fail Refusal.unordered }
+  known = references.prepare(samples.gather(file.scans), Preprocessor(file.wavelengths, window))
+  if known.sites().size < 2 { fail Refusal.too_few_sites }
+
+  // This is fitted first, so that validation can't choose more factors than it has.
+  var regression = pls.fit(
+    known.all.map(reference => reference.mean_scan),
+    known.all.map(reference => F64(reference.protein)),
+    max_factors,
+  )
+
+  trials = validation.cross_validate(known, regression.factors.size)
+  errors = validation.errors_by_factors(trials)
+  factors = validation.choose_factors(errors)
+  if factors == 0 {
+    // One wild scan can cause this. It stands out best with many factors, which read the rest well.
+    suspects = validation.misread(trials, errors.size - 1)
+    fail Refusal.no_signal(suspects.map(trial => trial.sample))
+  }
+
+  regression.factors.truncate(factors)
+
+  limits = learn_limits(known, regression, errors[factors])
+  model = Model { wavelengths: file.wavelengths, window, limits, regression }
+  Calibration { model, references: known, trials, errors }
+}
+
+// The limits come from single scans, which are noisier than their means, since that's what is
+// judged. They don't come from the held-out readings. If one site has most of the samples, the fit
+// without it is a poor one, and its readings would make the limits wide enough for anything.
+fn learn_limits(known: References, regression: Regression, typical_error: F64) -> Limits {
+  readings = known.all.flat_map(reference => reference.scans.map(scan => regression.read(scan)))
+  Limits.learn(readings, known.all.map(reference => reference.protein), typical_error)
+}
