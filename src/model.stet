@@ -1,5 +1,6 @@
 // A finished calibration, and the answers that it gives for new loads.
 
+import json { Json }
 import ./pls { Reading, Regression }
 import ./preprocess { Preprocessor, Window }
 import ./samples
@@ -7,6 +8,19 @@ import ./spectra { Scan, Spectra }
 import ./verdict { Limits, Verdict }
 
 pub data Model { wavelengths: List<F64>, window: Window, limits: Limits, regression: Regression }
+  where window <= wavelengths.size, "the smoothing window is wider than the spectrum",
+    regression.is_sound(wavelengths.size), "the regression is damaged"
+
+pub Model is Json { is_saved = true }
+
+pub fn Model.encode(self) -> Text {
+  // Not a digit is lost, so a saved model gives the answers that the fitted one would.
+  claim json.try_decode<Model>(result) is some(saved) and identical(saved, self)
+
+  json.encode(self)
+}
+
+pub fn decode(saved: [u8]) -> Model { json.decode_saved<Model>(saved) }
 
 pub data Answer { sample: Text, scan_count: Size, verdict: Verdict }
 

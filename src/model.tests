@@ -59,3 +59,24 @@ test "any other wavelengths are refused, even with no loads" {
     _,
   )
 }
+
+test "a saved model reads back" { expect decode(model.encode()) == model }
+
+test "a damaged model is refused" {
+  (good, bad) = each(
+    (`"window":5`, `"window":7`),
+    (`"window":5`, `"window":4`),
+    (`"window":5`, `"window":5,"derivative":1`),
+    (`"distance":9`, `"distance":"Infinity"`),
+    (`"highest_protein":15`, `"highest_protein":150`),
+    (`"score_variance":1`, `"score_variance":-1`),
+    (`[850,`, `[`),
+    (`[-1.26,`, `[`),
+    (`[0,0,`, `[0,`),
+    (`[-2,`, `[`),
+    (`}]}}`, `}]`),
+  )
+
+  expect model.encode().contains(good)
+  expect decode(model.encode().replace(good, bad)) fails json.Error { .. }
+}

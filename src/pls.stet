@@ -15,6 +15,15 @@ pub data Factor {
 
 pub data Regression { mean_spectrum: Row, mean_protein: F64, factors: List<Factor> }
 
+// Whether a regression that was read from a file can be used on spectra of this size.
+pub fn Regression.is_sound(self, size: Size) -> Bool {
+  @mean_spectrum.size == size and not @factors.is_empty() and @factors.all(factor => {
+    factor.weights.size == size
+      and factor.loadings.size == size
+      and 0.0 < factor.score_variance < F64.infinity()
+  })
+}
+
 // What a regression makes of one spectrum.
 pub data Reading {
   protein: F64,

@@ -11,12 +11,14 @@ const deviations = 3.0
 // For a normal distribution, the standard deviation is this many median absolute deviations.
 const deviation_per_mad = 1.4826
 
+pub type Limit = F64 where 0.0 <= it < F64.infinity()
+
 pub data Limits {
-  distance: F64,
-  residual: F64,
+  distance: Limit,
+  residual: Limit,
   lowest_protein: Protein,
   highest_protein: Protein,
-  repeat_gap: F64,  // how far one scan's estimate may be from the mean of its load's
+  repeat_gap: Limit,  // how far one scan's estimate may be from the mean of its load's
 }
 
 pub type Verdict = estimate(F64) | laboratory(Reason)
