@@ -16,6 +16,8 @@ pub data Calibration {
   errors: List<F64>,  // held out, by the number of factors
 }
 
+pub fn Calibration.factors(self) -> Size { @model.regression.factors.size }
+
 pub type Refusal = too_few_wavelengths | unordered | too_few_sites | no_signal(suspects: List<Text>)
 
 Refusal is Shown {

@@ -1,0 +1,88 @@
+import server/scenarios { CommandResult, check_all_or_nothing, read_file, run_command, write_file }
+import ./model
+import ./wheat
+
+const known: Text = wheat.calibration_file(1)
+
+fn with_tool(scene: fn()) {
+  files: [(Str, [u8])] = [("known.csv", known), ("old.json", "an earlier model")]
+  scenarios.run(main, autostart: false, files: files, scene)
+}
+
+fn refused(message: Str) -> CommandResult {
+  CommandResult { exit_code: 1, stderr: "protein: {message}\n" }
+}
+
+const expected_report = """
+  Samples: 60 from 5 sites, in 120 scans of 51 wavelengths
+  Protein: 9.07 to 14.96%
+  Factors: 3
+  Error at held-out sites: 0.159 points of protein
+
+  factors  error
+        0  1.840
+        1  1.156
+        2  0.470
+        3  0.159  chosen
+        4  0.163
+        5  0.180
+
+  site   samples  error    bias
+  Ashby       12  0.180  -0.070
+  Brook       12  0.160  -0.106
+  Crewe       12  0.186   0.119
+  Denby       12  0.129   0.077
+  Elton       12  0.132   0.026
+
+  """
+
+test "fit saves the model and reports on it" with scenarios {
+  with_tool(() => {
+    expect run_command("fit known.csv --out model.json --max-factors 5")
+      == CommandResult { stdout: expected_report }
+
+    expect model.decode(read_file("model.json") else panic("no model was saved"))
+      == calibration.calibrate(spectra.parse(known), 11, 5).model
+  })
+}
+
+test "the options reach the model" with scenarios {
+  with_tool(() => {
+    expect run_command("fit known.csv -o model.json --window 7 --max-factors 2").exit_code == 0
+    saved = model.decode(read_file("model.json") else panic("no model was saved"))
+    expect saved.window == 7 and saved.regression.factors.size == 2
+  })
+}
+
+test "a refused calibration leaves the earlier model alone" with scenarios {
+  with_tool(() => {
+    write_file("bad.csv", "sample,site,protein,1,2,3,4,5\nA,North,12,1,2,x,4,5\n")
+    expect run_command("fit bad.csv -o old.json")
+      == refused("bad.csv: line 2: the absorbance at 3 isn't a number: x")
+    expect run_command("fit known.csv -o old.json --window 53")
+      == refused("known.csv: there are fewer wavelengths than the smoothing window needs")
+    expect read_file("old.json") == "an earlier model"
+  })
+}
+
+test "a bad command line or a missing file exits with 2" with scenarios {
+  with_tool(() => {
+    for options in [
+      "",
+      "-o m --window 6",
+      "-o m --window 3",
+      "-o m --max-factors 0",
+      "-o known.csv",
+    ] {
+      expect run_command("fit known.csv {options}").exit_code == 2
+    }
+
+    expect read_file("known.csv") == known and read_file("m") is none
+    expect run_command("fit none.csv -o m")
+      == CommandResult { exit_code: 2, stderr: "protein: \"none.csv\": no such file or folder\n" }
+  })
+}
+
+test "whatever fails, the model is the old one or the new one" with scenarios {
+  with_tool(() => check_all_or_nothing("fit known.csv -o old.json --max-factors 3"))
+}

@@ -1,0 +1,65 @@
+// What the commands print.
+
+import unicode
+import ./calibration { Calibration }
+import ./validation
+
+pub fn describe(calibration: Calibration) -> Text {
+  [summary(calibration), factor_table(calibration), site_table(calibration), rechecks(calibration)]
+    .filter(section => not section.is_empty())
+    .join("\n")
+}
+
+fn summary(calibration: Calibration) -> Text {
+  model = calibration.model
+  known = calibration.references
+  scan_count = known.all.sum(reference => reference.scans.size)
+  """
+    Samples: {known.all.size} from {known.sites().size} sites, in {scan_count} scans of {model.wavelengths.size} wavelengths
+    Protein: {model.limits.lowest_protein.to_fixed(2)} to {model.limits.highest_protein.to_fixed(2)}%
+    Factors: {calibration.factors()}
+    Error at held-out sites: {calibration.errors[calibration.factors()].to_fixed(3)} points of protein
+
+    """
+}
+
+fn factor_table(calibration: Calibration) -> Text {
+  var rows: List<List<Text>> = [["factors", "error"]]
+  for factors, error in calibration.errors {
+    var row: List<Text> = ["{factors}", error.to_fixed(3)]
+    if factors == calibration.factors() { row.push("chosen") }
+    rows.push(row)
+  }
+
+  unicode.format_table(rows, [:right, :right])
+}
+
+fn site_table(calibration: Calibration) -> Text {
+  var rows: List<List<Text>> = [["site", "samples", "error", "bias"]]
+  for site, trials in calibration.trials.group_by(trial => copy trial.site) {
+    error = validation.typical_error(trials, calibration.factors())
+    bias = validation.bias(trials, calibration.factors())
+    rows.push([site, "{trials.size}", error.to_fixed(3), bias.to_fixed(3)])
+  }
+
+  unicode.format_table(rows, [:left, :right, :right, :right])
+}
+
+fn rechecks(calibration: Calibration) -> Text {
+  model = calibration.model
+  var lines = ""
+  for reference in calibration.references.all {
+    objections =
+      reference.scans.filter_map(scan => model.limits.objection(model.regression.read(scan)))
+    if objections.first() is some(reason) { lines.add("  {reference.name}: {reason.message}\n") }
+  }
+
+  for trial in validation.misread(calibration.trials, calibration.factors()) {
+    estimates = trial.readings(calibration.factors()).map(reading => reading.protein.to_fixed(2))
+    lines.add(
+      "  {trial.sample}: the laboratory says {trial.protein.to_fixed(2)}, but it reads as {estimates.join(", ")}\n"
+    )
+  }
+
+  if lines.is_empty() { "" } else { "Samples to recheck (the model includes them):\n{lines}" }
+}
