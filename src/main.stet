@@ -1,6 +1,7 @@
 import cli
 import io
 import ./calibration
+import ./model
 import ./preprocess { Window }
 import ./report
 import ./spectra
@@ -8,6 +9,8 @@ import ./spectra
 // Reads wheat protein from near-infrared spectra.
 type Command =
   | fit(spectra: cli.File, FitOptions)  // learn a model from spectra with laboratory results
+  // estimate each load's protein, or ask for a test
+  | predict(model: cli.File, loads: cli.FileOrDash)
 
 data FitOptions {
   out: cli.File,                 // where to save the model
@@ -28,8 +31,12 @@ fn fit(input: cli.File, options: FitOptions) {
     fail cli.invalid("protein", "--out would overwrite the spectra")
   }
 
-  text = io.read_text(input.path())
-  fitted = calibration.calibrate(spectra.parse(text), options.window, options.max_factors) catch e {
+  contents = io.read(input.path())
+  fitted = calibration.calibrate(
+    spectra.parse(contents),
+    options.window,
+    options.max_factors,
+  ) catch e {
     fail Refused { message: "{input}: {e}" }
   }
 
@@ -37,9 +44,24 @@ fn fit(input: cli.File, options: FitOptions) {
   io.write_stdout(report.describe(fitted))
 }
 
+fn predict(model_file: cli.File, input: cli.FileOrDash) {
+  saved = io.read(model_file.path())
+  fitted = model.decode(saved) catch e {
+    fail Refused { message: "{model_file}: not a usable model: {e}" }
+  }
+
+  contents = io.reader_or_stdin(input.path()).read_all()
+  answers = fitted.assess(spectra.parse(contents)) catch e {
+    fail Refused { message: "{input}: {e}" }
+  }
+
+  io.write_stdout(report.answers_csv(answers))
+}
+
 fn run() {
   match cli.read<Command>("protein") {
     :fit(input, options) => fit(input, options)
+    :predict(model_file, input) => predict(model_file, input)
   }
 }
 

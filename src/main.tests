@@ -1,6 +1,6 @@
+import random
 import server/scenarios { CommandResult, check_all_or_nothing, read_file, run_command, write_file }
-import ./model
-import ./wheat
+import ./wheat { Grain }
 
 const known: Text = wheat.calibration_file(1)
 
@@ -85,4 +85,54 @@ test "a bad command line or a missing file exits with 2" with scenarios {
 
 test "whatever fails, the model is the old one or the new one" with scenarios {
   with_tool(() => check_all_or_nothing("fit known.csv -o old.json --max-factors 3"))
+}
+
+fn loads() -> Text {
+  var rng = random.new(1)
+  wheat.loads_file([Grain { protein: 11.0 }, Grain { protein: 11.0, foreign: 1.0 }], edit rng)
+}
+
+fn with_model(scene: fn()) {
+  saved = calibration.calibrate(spectra.parse(known), 11, 3).model.encode()
+  trucks = loads()
+  files: [(Str, [u8])] = [("model.json", saved), ("loads.csv", trucks)]
+  scenarios.run(main, autostart: false, files: files, scene)
+}
+
+test "predict answers for each load in a file or on standard input" with scenarios {
+  with_model(() => {
+    answered = CommandResult {
+      stdout: """
+        sample,scans,result,protein,reason
+        0,1,estimate,10.98,
+        1,1,laboratory,,spectrum has features that the calibration lacks
+
+        """,
+    }
+
+    expect run_command("predict model.json loads.csv") == answered
+    expect run_command("predict model.json -", input: loads()) == answered
+  })
+}
+
+test "predict answers for no load if the wavelengths differ" with scenarios {
+  with_model(() => {
+    write_file("shifted.csv", loads().replace("sample,850,854,", "sample,850,854.5,"))
+    expect run_command("predict model.json shifted.csv") == refused(
+      "shifted.csv: the wavelengths differ from the model's: number 2 is 854.5, and the model's is 854"
+    )
+
+    write_file("short.csv", "sample,850,854\nA,1,2\n")
+    expect run_command("predict model.json short.csv") == refused(
+      "short.csv: the wavelengths differ from the model's: there are 2, and the model has 51"
+    )
+  })
+}
+
+test "predict refuses a file that isn't a model" with scenarios {
+  with_model(() => {
+    result = run_command("predict loads.csv loads.csv")
+    expect result.exit_code == 1 and result.stdout == ""
+    expect result.stderr.starts_with("protein: loads.csv: not a usable model: ")
+  })
 }

@@ -1,7 +1,9 @@
 // What the commands print.
 
+import csv
 import unicode
 import ./calibration { Calibration }
+import ./model { Answer }
 import ./validation
 
 pub fn describe(calibration: Calibration) -> Text {
@@ -62,4 +64,27 @@ fn rechecks(calibration: Calibration) -> Text {
   }
 
   if lines.is_empty() { "" } else { "Samples to recheck (the model includes them):\n{lines}" }
+}
+
+pub fn answers_csv(answers: [Answer]) -> Text {
+  var writer = csv.Writer.for_people(',', line_ending: :lf)
+  writer.write_row(["sample", "scans", "result", "protein", "reason"])
+  for answer in answers { writer.write_row(answer_cells(answer)) }
+  writer.take_text()
+}
+
+fn answer_cells(answer: Answer) -> List<Text> {
+  // A request for a laboratory test leaves the protein column empty.
+  claim if answer.verdict is :laboratory(_) { result[2] == "laboratory" and result[3] == "" }
+
+  match answer.verdict {
+    :estimate(protein) => [
+      answer.sample,
+      "{answer.scan_count}",
+      "estimate",
+      protein.to_fixed(2),
+      "",
+    ]
+    :laboratory(reason) => [answer.sample, "{answer.scan_count}", "laboratory", "", reason.message]
+  }
 }

@@ -12,3 +12,13 @@ test "the report names an odd spectrum and a mistyped result" {
   expect lines.has("  X: spectrum has features that the calibration lacks")
   expect lines.any(line => line.starts_with("  Y: the laboratory says 14.00, but it reads as 1"))
 }
+
+test "a sample's name can't break the CSV or run as a formula" {
+  answers = [
+    Answer { sample: "Smith, J", scan_count: 2, verdict: :estimate(12.346) },
+    Answer { sample: "=1+1", scan_count: 1, verdict: :laboratory(:flat) },
+  ]
+
+  expect answers_csv(answers).lines()[1..]
+    == ["\"Smith, J\",2,estimate,12.35,", `"'=1+1","1","laboratory","","flat spectrum"`]
+}

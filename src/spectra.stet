@@ -117,7 +117,13 @@ fn read_rows(text: Str) -> Spectra {
   Spectra { wavelengths: columns.map(column => column.wavelength), scans }
 }
 
-pub fn parse(text: Str) -> Spectra {
+pub fn parse(contents: [u8]) -> Spectra {
+  text = contents.utf8() else {
+    line = contents.split('\n').list().find_where(line => line.utf8() is none)
+      else panic("one line isn't UTF-8")
+    fail BadFile { line: line + 1, problem: :not_csv(:invalid_utf8) }
+  }
+
   read_rows(text) catch csv.ParseError(e) {
     fail BadFile { line: e.line, problem: :not_csv(e.kind) }
   }

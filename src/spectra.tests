@@ -47,3 +47,10 @@ test "protein must be a percentage" {
   cell = each("0", "-1", "100", "nan", "12%")
   expect parse("sample,protein,850\nA,{cell},1\n") fails BadFile { problem: :bad_protein(_), .. }
 }
+
+test "text that isn't UTF-8 is refused, with its line" {
+  expect parse(concat(["sample,850\nA,1\nM", [0xfc], "ller,1\n"])) fails BadFile {
+    line: 3,
+    problem: :not_csv(:invalid_utf8),
+  }
+}
