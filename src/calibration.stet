@@ -35,7 +35,7 @@ Refusal is Shown {
   }
 }
 
-pub fn calibrate(file: Spectra, window: Window, max_factors: Size) -> Calibration {
+pub fn calibrate(file: Spectra, window: Window, max_factors: Int) -> Calibration {
   claim if succeeds { identical(result.model.wavelengths, file.wavelengths) }
 
   if file.wavelengths.size < window { fail Refusal.too_few_wavelengths }

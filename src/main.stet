@@ -18,7 +18,7 @@ data FitOptions {
   max_factors: MaxFactors = 15,  // the most factors to try
 }
 
-type MaxFactors = Size where it >= 1, "must be at least 1"
+type MaxFactors = Int where it >= 1
 
 Command is cli.Cli
 FitOptions is cli.Cli { out as "-o --out MODEL" }

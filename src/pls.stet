@@ -32,7 +32,7 @@ pub data Reading {
 }
 
 // Finds fewer than `max_factors` if the spectra have nothing more to say about the protein.
-pub fn fit(take spectra: List<Row>, proteins: [F64], max_factors: Size) -> Regression {
+pub fn fit(take spectra: List<Row>, proteins: [F64], max_factors: Int) -> Regression {
   require not spectra.is_empty(), spectra.size == proteins.size
 
   mean_spectrum = mean_row(spectra)

@@ -26,13 +26,13 @@ fn Trial.errors(self, factors: Size) -> List<F64> {
 }
 
 // Returns a trial for each sample. There must be at least two sites.
-pub fn cross_validate(references: References, max_factors: Size) -> List<Trial> {
+pub fn cross_validate(references: References, max_factors: Int) -> List<Trial> {
   by_site =
     parallel.map(references.sites(), site => test_fold(references.hold_out(site), max_factors))
   by_site.flat_map(trials => trials)
 }
 
-fn test_fold(fold: Fold, max_factors: Size) -> List<Trial> {
+fn test_fold(fold: Fold, max_factors: Int) -> List<Trial> {
   regression = pls.fit(
     fold.training.map(reference => reference.mean_scan),
     fold.training.map(reference => F64(reference.protein)),
