@@ -1,0 +1,131 @@
+#!/usr/bin/env python3
+"""Works out the examples' errors, factors and answers another way, and compares the built program's."""
+
+import csv
+import os
+import subprocess
+from pathlib import Path
+from statistics import fmean, median, stdev
+
+EXAMPLES = Path(__file__).resolve().parent.parent / "examples"
+WINDOW, MAX_FACTORS = 11, 15
+
+
+def dot(a, b):
+    return sum(x * y for x, y in zip(a, b))
+
+
+def minus(a, b, scale=1):
+    return [x - scale * y for x, y in zip(a, b)]
+
+
+def preprocess(values):
+    """Standard normal variate, then a parabola through each window by its closed form."""
+    level, deviation = fmean(values), stdev(values)
+    values = [(v - level) / deviation for v in values]
+    half = WINDOW // 2
+    linear = range(-half, half + 1)
+    square = [x * x - dot(linear, linear) / WINDOW for x in linear]
+    smoothed = []
+    for at in range(len(values)):
+        start = min(max(at - half, 0), len(values) - WINDOW)
+        part = values[start : start + WINDOW]
+        smoothed.append(
+            fmean(part) + sum(dot(part, p) / dot(p, p) * p[at - start] for p in (linear, square))
+        )
+    return smoothed
+
+
+def read_samples(name):
+    samples = {}
+    for row in csv.DictReader((EXAMPLES / name).read_text().splitlines()):
+        labels = {"site": row.pop("site", None), "protein": float(row.pop("protein", 0))}
+        sample = samples.setdefault(row.pop("sample"), {**labels, "scans": []})
+        sample["scans"].append(preprocess([float(v) for v in row.values()]))
+    return samples
+
+
+class Simpls:
+    """De Jong's algorithm, which for one response is equivalent to the program's NIPALS."""
+
+    def __init__(self, samples):
+        x = [[fmean(column) for column in zip(*s["scans"])] for s in samples]
+        y = [s["protein"] for s in samples]
+        self.x_mean, self.y_mean, self.n = [fmean(c) for c in zip(*x)], fmean(y), len(y)
+        x, y = [minus(row, self.x_mean) for row in x], [v - self.y_mean for v in y]
+        covariance = [dot(column, y) for column in zip(*x)]
+        self.factors, basis = [], []
+        for _ in range(MAX_FACTORS):
+            scores = [dot(row, covariance) for row in x]
+            length = dot(scores, scores) ** 0.5
+            scores = [t / length for t in scores]
+            loadings = [dot(column, scores) for column in zip(*x)]
+            self.factors.append(([c / length for c in covariance], loadings, dot(y, scores)))
+            direction = loadings
+            for earlier in basis * 2:
+                direction = minus(direction, earlier, dot(direction, earlier))
+            basis.append([v / dot(direction, direction) ** 0.5 for v in direction])
+            for earlier in basis:
+                covariance = minus(covariance, earlier, dot(covariance, earlier))
+
+    def read(self, scan, count):
+        centered = left = minus(scan, self.x_mean)
+        protein, distance = self.y_mean, 0
+        for weights, loadings, slope in self.factors[:count]:
+            score = dot(centered, weights)
+            protein += slope * score
+            distance += score * score * (self.n - 1)
+            left = minus(left, loadings, score)
+        return protein, distance, dot(left, left)
+
+
+def limit(values):
+    roots = [v ** (1 / 3) for v in values]
+    return (median(roots) + 3 * 1.4826 * median(abs(r - median(roots)) for r in roots)) ** 3
+
+
+def run(*arguments):
+    return subprocess.check_output([os.environ["PROGRAM"], *arguments], text=True).splitlines()
+
+
+known = list(read_samples("calibration.csv").values())
+sites = {s["site"] for s in known}
+without = {site: Simpls([s for s in known if s["site"] != site]) for site in sites}
+
+
+def held_out_error(count):
+    return fmean(
+        fmean((without[s["site"]].read(scan, count)[0] - s["protein"]) ** 2 for scan in s["scans"])
+        for s in known
+    ) ** 0.5
+
+
+errors = [held_out_error(count) for count in range(MAX_FACTORS + 1)]
+chosen = next(count for count, error in enumerate(errors) if error <= 1.05 * min(errors))
+report = [line.split() for line in run("fit", EXAMPLES / "calibration.csv", "--out", "model.json")]
+for count, error in enumerate(errors):
+    line = [str(count), f"{error:.3f}"] + ["chosen"] * (count == chosen)
+    assert line in report, f"the report lacks {line}"
+
+model = Simpls(known)
+_, distances, residuals = zip(*(model.read(scan, chosen) for s in known for scan in s["scans"]))
+proteins = [s["protein"] for s in known]
+
+
+def answer(name, scans):
+    estimates, far, unexplained = zip(*(model.read(scan, chosen) for scan in scans))
+    protein = fmean(estimates)
+    is_familiar = (
+        max(far) <= limit(distances)
+        and max(unexplained) <= limit(residuals)
+        and all(abs(estimate - protein) <= 3 * errors[chosen] for estimate in estimates)
+        and min(proteins) <= protein <= max(proteins)
+    )
+    outcome = ["estimate", f"{protein:.2f}"] if is_familiar else ["laboratory", ""]
+    return [name, str(len(scans)), *outcome]
+
+
+for file in "loads.csv", "calibration.csv":
+    expected = [answer(name, s["scans"]) for name, s in read_samples(file).items()]
+    actual = [row[:4] for row in csv.reader(run("predict", "model.json", EXAMPLES / file)[1:])]
+    assert actual == expected, f"{file}: expected {expected}, but got {actual}"
