@@ -1,0 +1,37 @@
+#!/bin/sh
+# Times the built program on a large calibration: 4,000 samples from 20 sites, each scanned twice at
+# 700 wavelengths. The samples are then read back as loads.
+set -eu
+
+awk -v samples=4000 -v sites=20 -v width=700 'BEGIN {
+  srand(1)
+  printf "sample,site,protein"
+  for (w = 0; w < width; w++) {
+    printf ",%d", 1100 + 2 * w
+    protein_band[w] = exp(-((w - 0.7 * width) / 30) ^ 2)
+    water_band[w] = exp(-((w - 0.6 * width) / 50) ^ 2)
+  }
+  print ""
+  for (s = 0; s < samples; s++) {
+    protein = 9 + 6 * rand()
+    water = 11 + 4 * rand()
+    for (scan = 0; scan < 2; scan++) {
+      stretch = 0.8 + 0.4 * rand()
+      printf "S%d,site%d,%.2f", s, s % sites, protein
+      for (w = 0; w < width; w++) {
+        bands = 0.004 * protein * protein_band[w] + 0.008 * water * water_band[w]
+        printf ",%.5f", stretch * (0.3 + w / width + bands) + 0.001 * rand()
+      }
+      print ""
+    }
+  }
+}' > spectra.csv
+
+start=$(date +%s)
+"$PROGRAM" fit spectra.csv --out model.json > report
+"$PROGRAM" predict model.json spectra.csv > answers
+echo "fitting and reading 8,000 scans took $(( $(date +%s) - start )) s"
+
+grep -q '^Error at held-out sites: 0\.0' report
+[ "$(wc -l < answers)" -eq 4001 ]
+[ "$(grep -c ,estimate, answers)" -ge 3800 ]
