@@ -45,6 +45,9 @@ fn fit(input: cli.File, options: FitOptions) {
 }
 
 fn predict(model_file: cli.File, input: cli.FileOrDash) {
+  // A refused file gets no answers at all.
+  claim before io.write_stdout(_) { model.Model.assess returned _ }
+
   saved = io.read(model_file.path())
   fitted = model.decode(saved) catch e {
     fail Refused { message: "{model_file}: not a usable model: {e}" }
