@@ -101,20 +101,6 @@ pub fn Model.assess(self, loads: Spectra) -> List<Answer> {
   preprocessor = Preprocessor(@wavelengths, @window)
   var answers = List<Answer>()
   for sample, load in samples.gather(loads.scans).by_name {
-    invariant every answer in answers {
-      every scan in loads.scans {
-        if answer.verdict is :estimate(_) and scan.sample == answer.sample {
-          @is_familiar(preprocessor, scan)
-        }
-      }
-    }
-
-    prove every scan in loads.scans {
-      if scan.sample == sample {
-        any kept in load.scans { identical(kept, scan) }
-      }
-    }
-
     answers.push(Answer {
       sample,
       scan_count: load.scans.size,

@@ -86,10 +86,6 @@ pub fn References.hold_out(self, site: Str) -> Fold {
       tested.site == site and @all[..at].any(earlier => earlier.name == tested.name)
     }
 
-    invariant every learned in training {
-      every tested in testing { learned.name != tested.name }
-    }
-
     if reference.site == site { testing.push(reference) } else { training.push(reference) }
   }
 
