@@ -8,7 +8,8 @@ import ./spectra
 
 // Reads wheat protein from near-infrared spectra.
 type Command =
-  | fit(spectra: cli.File, FitOptions)  // learn a model from spectra with laboratory results
+  // learn a model from spectra with laboratory results
+  | fit(spectra: cli.File, FitOptions)
   // estimate each load's protein, or ask for a test
   | predict(model: cli.File, loads: cli.FileOrDash)
 

@@ -13,14 +13,17 @@ pub fn describe(calibration: Calibration) -> Text {
 }
 
 fn summary(calibration: Calibration) -> Text {
-  model = calibration.model
   known = calibration.references
-  scan_count = known.all.sum(reference => reference.scans.size)
+  sites = known.sites().size
+  scans = known.all.sum(reference => reference.scans.size)
+  wavelengths = calibration.model.wavelengths.size
+  limits = calibration.model.limits
+  factors = calibration.factors()
   """
-    Samples: {known.all.size} from {known.sites().size} sites, in {scan_count} scans of {model.wavelengths.size} wavelengths
-    Protein: {model.limits.lowest_protein.to_fixed(2)} to {model.limits.highest_protein.to_fixed(2)}%
-    Factors: {calibration.factors()}
-    Error at held-out sites: {calibration.errors[calibration.factors()].to_fixed(3)} points of protein
+    Samples: {known.all.size} from {sites} sites, in {scans} scans of {wavelengths} wavelengths
+    Protein: {limits.lowest_protein.to_fixed(2)} to {limits.highest_protein.to_fixed(2)}%
+    Factors: {factors}
+    Error at held-out sites: {calibration.errors[factors].to_fixed(3)} points of protein
 
     """
 }
@@ -58,9 +61,8 @@ fn rechecks(calibration: Calibration) -> Text {
 
   for trial in validation.misread(calibration.trials, calibration.factors()) {
     estimates = trial.readings(calibration.factors()).map(reading => reading.protein.to_fixed(2))
-    lines.add(
-      "  {trial.sample}: the laboratory says {trial.protein.to_fixed(2)}, but it reads as {estimates.join(", ")}\n"
-    )
+    lines.add("  {trial.sample}: the laboratory says {trial.protein.to_fixed(2)}, ")
+    lines.add("but it reads as {estimates.join(", ")}\n")
   }
 
   if lines.is_empty() { "" } else { "Samples to recheck (the model includes them):\n{lines}" }
