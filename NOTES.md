@@ -17,3 +17,24 @@
 4. Spectra whose wavelength list differs from the model's are refused outright.
 5. Every load gets one answer, an estimate or a laboratory request, and no other load affects it.
 6. A saved model gives the same answers as the one that was fitted, and a failed fit never damages it.
+
+## Other rules
+- One bad row refuses the whole file, and the message gives its line. So does a column that isn't
+  `sample`, `site`, `protein` or a wavelength, since it may be a mistyped wavelength.
+- Spaces around a name are dropped. Two sample or site names that differ only in case are refused, and
+  so is a name with a control character.
+- Every calibration row needs a site, a protein result and a spectrum that isn't flat. Repeat scans
+  must give the same result.
+- A `protein` cell is above 0 and below 100. In a file of loads it may be blank, and it isn't used.
+- Wavelengths must rise or fall from left to right, and may be unevenly spaced. They're compared as
+  numbers, so 850 and 850.0 are the same.
+- A calibration needs two sites. No model is saved if guessing the mean protein comes within 5% of the
+  best held-out error.
+- No more factors are tried than every held-out fit can find, so few samples outside the largest site
+  mean few factors.
+- A load's estimate is the mean of its scans'. They disagree if one is more than three held-out errors
+  from that mean.
+- A calibration sample is named for a recheck if a scan is past a limit, or is misread by more than
+  three held-out errors.
+- `fit` replaces an earlier model, but won't write over its own input.
+- A sample name that a spreadsheet would run as a formula is printed with `'` before it.
