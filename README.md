@@ -59,7 +59,8 @@ Only tested:
   choosing the factors. It's compared with published weights and with two other algorithms.
 - That validation fits on the training side alone, that ordinary loads do get a figure, and that
   loads don't affect each other.
-- Reading CSV, and that a failed or interrupted `fit` leaves a whole model, the old or the new.
+- Reading the CSV and printing the answers as rows.
+- That a failed or interrupted `fit` leaves a whole model, the old or the new.
 
 A model file's sizes and limits are checked each time it's loaded.
 
