@@ -51,6 +51,22 @@ test "unfamiliar grain gets no figure" {
   expect verdicts[4] == :laboratory(:out_of_range)
 }
 
+fn verdict_on_two_scans(model: Model, proteins: [F64; 2]) -> verdict.Verdict {
+  var rng = random.new(1), file = "sample,{wheat.cells(wheat.wavelengths)}\n"
+  for protein in proteins {
+    file.add("A,{wheat.cells(Grain { protein }.scan(edit rng))}\n")
+  }
+
+  model.assess(spectra.parse(file))[0].verdict
+}
+
+// The held-out error is 0.16, so two scans may be about 0.95 points apart.
+test "scans of two different loads under one name get no figure" {
+  model = model_of(wheat.calibration_file(1))
+  expect verdict_on_two_scans(model, [11.7, 12.3]) is :estimate(_)
+  expect verdict_on_two_scans(model, [11.3, 12.7]) == :laboratory(:scans_disagree)
+}
+
 test "noise gets no figure" (seed: u32) {
   var rng = random.new(seed)
   size = 10.0.powi(rng.between(-3, 300))

@@ -34,6 +34,11 @@ pub table Reason | message: Str {
 // Takes the readings of the calibration's own scans.
 pub fn Limits.learn(readings: [Reading], proteins: [Protein], typical_error: F64) -> Limits {
   require not readings.is_empty(), not proteins.is_empty()
+  claim identical(result.repeat_gap, 3.0 * typical_error)
+
+  // The range runs from the lowest laboratory result to the highest.
+  claim proteins.has(result.lowest_protein) and proteins.has(result.highest_protein)
+  claim every protein in proteins { result.lowest_protein <= protein <= result.highest_protein }
 
   Limits {
     distance: upper_limit(readings.map(reading => reading.distance)),
@@ -79,6 +84,13 @@ pub fn Limits.judge(self, scans: [Reading?]) -> Verdict {
   // Nobody is paid on a figure beyond the laboratory's results, or on one that isn't a percentage.
   claim if result is :estimate(protein) {
     @lowest_protein <= protein <= @highest_protein and 0.0 < protein < 100.0
+  }
+
+  // No scan is further from the figure than the limit, in either direction.
+  claim if result is :estimate(protein) {
+    every scan in scans {
+      scan is some(reading) and not ((reading.protein - protein).abs() > @repeat_gap)
+    }
   }
 
   var estimates = List<F64>()

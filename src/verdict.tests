@@ -29,6 +29,14 @@ test "one bad scan sends the whole load to the laboratory" {
   expect limits.judge([scan(12.0), scan(13.1)]) == :laboratory(:scans_disagree)
 }
 
+test "one scan that's too high or too low is enough to disagree" {
+  side = each(-1.0, 1.0)
+  expect limits.judge([scan(12.0), scan(12.0), scan(12.0 + side * 0.75)])
+    == :estimate(12.0 + side * 0.25)
+  expect limits.judge([scan(12.0), scan(12.0), scan(12.0 + side * 0.76)])
+    == :laboratory(:scans_disagree)
+}
+
 test "there's no figure outside the laboratory's range" {
   expect limits.judge([scan(each(8.99, 15.01, F64.nan()))]) == :laboratory(:out_of_range)
 }
