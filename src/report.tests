@@ -13,6 +13,33 @@ test "the report names an odd spectrum and a mistyped result" {
   expect lines.any(line => line.starts_with("  Y: the laboratory says 14.00, but it reads as 1"))
 }
 
+// The samples that the report names, once these scans are added to an ordinary calibration.
+fn rechecks_with(protein: F64, scans: [Grain]) -> List<Text> {
+  var rng = random.new(1), file = wheat.calibration_file(1)
+  for grain in scans {
+    file.add("X,Ashby,{protein},{wheat.cells(grain.scan(edit rng))}\n")
+  }
+
+  report = describe(calibration.calibrate(spectra.parse(file), 11, 15))
+  report.lines().filter(line => line.starts_with("  X: ")).map(line => "{line.trim()}")
+}
+
+test "one scan past either limit is enough to name a sample" {
+  ordinary = Grain { protein: 12.0 }
+  expect rechecks_with(12.0, [ordinary, ordinary]).is_empty()
+  expect rechecks_with(12.0, [ordinary, Grain { protein: 12.0, foreign: 0.3 }])
+    == ["X: spectrum has features that the calibration lacks"]
+  expect rechecks_with(12.0, [ordinary, Grain { protein: 12.0, starch: 75.0 }])
+    == ["X: spectrum is too far from the calibration samples"]
+}
+
+// The chosen factors' held-out error is about 0.17, and that of all 15 is nearer 0.3.
+test "a result is judged by the chosen factors' error" {
+  grain = Grain { protein: 12.0 }
+  expect rechecks_with(12.3, [grain]).is_empty()
+  expect rechecks_with(12.6, [grain]) == ["X: the laboratory says 12.60, but it reads as 11.98"]
+}
+
 test "a sample's name can't break the CSV or run as a formula" {
   answers = [
     Answer { sample: "Smith, J", scan_count: 2, verdict: :estimate(12.346) },

@@ -35,6 +35,18 @@ test "a sample counts the same however often it was scanned" {
   expect bias(trials, 0) == -3.0
 }
 
+test "a sample is misread if one scan is off by more than three typical errors" {
+  side = each(-1.0, 1.0)
+
+  // With this sample's squared errors of 0 and 36, the typical error is exactly 2.
+  doubtful = trial(12.0, [12.0, 12.0 + side * 6.0])
+  others = [trial(10.0, [11.0]), trial(10.0, [9.0]), trial(10.0, [10.0]), trial(10.0, [10.0])]
+  expect misread(others + [doubtful], 0).is_empty()
+
+  worse = trial(12.0, [12.0, 12.0 + side * 6.01])
+  expect misread(others + [worse], 0) == [worse]
+}
+
 test "every sample is tested once, and a few factors read it well" (seed: u32) {
   trials = trials_of(wheat.calibration_file(seed))
   expect trials.size == 60 and Set.of(trials.map(trial => trial.sample)).size == 60
