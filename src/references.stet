@@ -19,8 +19,28 @@ pub type References { pub readonly all: List<Reference> }
     every j in 0..i { @all[i].name != @all[j].name }
   }
 
+spec fn Reference.is_made_from(self, sample: Sample, preprocessor: Preprocessor) -> Bool {
+  @site == sample.site
+    and @scans.size == sample.scans.size
+    and not @scans.is_empty()
+    and identical(@mean_scan, mean_row(@scans))
+    and every i, scan in sample.scans {
+      scan.protein == @protein
+        and preprocessor.apply(scan.absorbances) is some(row)
+        and identical(@scans[i], row)
+    }
+}
+
 pub fn prepare(samples: Samples, preprocessor: Preprocessor) -> References {
   claim if succeeds { result.all.size == samples.by_name.size }
+
+  // Nothing of one sample goes into another's reference, so nothing crosses a split that way.
+  claim if succeeds {
+    every reference in result.all {
+      samples.by_name.get(reference.name) is some(sample)
+        and reference.is_made_from(sample, preprocessor)
+    }
+  }
 
   var all = List<Reference>()
   for name, sample in samples.by_name { all.push(prepare_sample(name, sample, preprocessor)) }
@@ -30,7 +50,7 @@ pub fn prepare(samples: Samples, preprocessor: Preprocessor) -> References {
 fn prepare_sample(name: Str, sample: Sample, preprocessor: Preprocessor) -> Reference {
   require not sample.scans.is_empty()
   claim if succeeds {
-    result.name == name and result.site == sample.site and result.scans.size == sample.scans.size
+    result.name == name and result.is_made_from(sample, preprocessor)
   }
 
   line = sample.scans[0].line
@@ -72,9 +92,8 @@ pub fn References.hold_out(self, site: Str) -> Fold {
   from self
 
   // The whole site is tested, and everything else is learned from.
-  claim every tested in result.testing { tested.site == site }
-  claim result.testing.size == @all.count(reference => reference.site == site)
-  claim result.training.size + result.testing.size == @all.size
+  claim identical(result.testing, @all.filter(reference => reference.site == site))
+  claim identical(result.training, @all.filter(reference => reference.site != site))
 
   var training = List<read Reference>(), testing = List<read Reference>()
   for at, reference in @all {

@@ -1,8 +1,8 @@
 // Cross-validation: holds out each site in turn, and chooses the number of factors from the errors.
 
 import parallel
-import ./pls { Reading }
-import ./references { Fold, References }
+import ./pls { Reading, Regression }
+import ./references { Reference, References }
 import ./rows { mean }
 
 // More factors must do better than this ratio to be worth it, since they also fit more noise.
@@ -25,14 +25,66 @@ fn Trial.errors(self, factors: Size) -> List<F64> {
   @readings(factors).map(reading => reading.protein - @protein)
 }
 
+// Only claims use this. It says what may be learned from without going through `hold_out`.
+fn fit_without(references: References, site: Str, max_factors: Int) -> Regression {
+  pls.fit(
+    references.all.filter(other => other.site != site).map(other => other.mean_scan),
+    references.all.filter(other => other.site != site).map(other => F64(other.protein)),
+    max_factors,
+  )
+}
+
+spec fn Trial.is_reading_of(self, reference: Reference, regression: Regression) -> Bool {
+  @sample == reference.name
+    and @site == reference.site
+    and identical(@protein, F64(reference.protein))
+    and identical(@scans, reference.scans.map(scan => regression.read_by_factors(scan)))
+}
+
 // Returns a trial for each sample. There must be at least two sites.
 pub fn cross_validate(references: References, max_factors: Int) -> List<Trial> {
-  by_site =
-    parallel.map(references.sites(), site => test_fold(references.hold_out(site), max_factors))
+  // Every sample is tested.
+  claim every reference in references.all { result.any(trial => trial.sample == reference.name) }
+
+  // Every trial is of a whole sample, by a fit to the other sites' samples and nothing else.
+  claim every trial in result {
+    if fit_without(references, trial.site, max_factors) returns learned {
+      any reference in references.all { trial.is_reading_of(reference, learned) }
+    }
+  }
+
+  sites = references.sites()
+  by_site = parallel.map(sites, site => test_site(references, site, max_factors))
+  prove every k in 0..sites.size {
+    every reference in references.all {
+      if reference.site == sites[k] { by_site[k].any(trial => trial.sample == reference.name) }
+    }
+  }
+
+  prove every trials in by_site {
+    every trial in trials {
+      if fit_without(references, trial.site, max_factors) returns learned {
+        any reference in references.all { trial.is_reading_of(reference, learned) }
+      }
+    }
+  }
+
   by_site.flat_map(trials => trials)
 }
 
-fn test_fold(fold: Fold, max_factors: Int) -> List<Trial> {
+fn test_site(references: References, site: Str, max_factors: Int) -> List<Trial> {
+  claim every reference in references.all {
+    if reference.site == site { result.any(trial => trial.sample == reference.name) }
+  }
+
+  claim every trial in result { trial.site == site }
+  claim if fit_without(references, site, max_factors) returns learned {
+    every trial in result {
+      any reference in references.all { trial.is_reading_of(reference, learned) }
+    }
+  }
+
+  fold = references.hold_out(site)
   regression = pls.fit(
     fold.training.map(reference => reference.mean_scan),
     fold.training.map(reference => F64(reference.protein)),
