@@ -38,6 +38,34 @@ Refusal is Shown {
 pub fn calibrate(file: Spectra, window: Window, max_factors: Int) -> Calibration {
   claim if succeeds { identical(result.model.wavelengths, file.wavelengths) }
 
+  // Loads will be smoothed just as the calibration's samples were.
+  claim if succeeds {
+    result.model.window == window
+      and identical(
+        result.references,
+        references.prepare(samples.gather(file.scans), Preprocessor(file.wavelengths, window)),
+      )
+  }
+
+  // The errors are those of the held-out sites.
+  claim if succeeds {
+    identical(result.errors, validation.errors_by_factors(result.trials))
+      and any tried in 0..=max_factors {
+        identical(result.trials, validation.cross_validate(result.references, tried))
+      }
+  }
+
+  // The model has the number of factors that those errors choose.
+  claim if succeeds {
+    validation.is_fewest_within_5_percent(result.errors, result.factors())
+      and 1 <= result.factors() <= max_factors
+  }
+
+  // Repeat scans are held to the error of the model that's saved, and not of a poorer one.
+  claim if succeeds {
+    identical(result.model.limits.repeat_gap, 3.0 * result.errors[result.factors()])
+  }
+
   if file.wavelengths.size < window { fail Refusal.too_few_wavelengths }
   if not preprocess.is_in_order(file.wavelengths) { fail Refusal.unordered }
   known = references.prepare(samples.gather(file.scans), Preprocessor(file.wavelengths, window))

@@ -34,6 +34,7 @@ pub data Reading {
 // Finds fewer than `max_factors` if the spectra have nothing more to say about the protein.
 pub fn fit(take spectra: List<Row>, proteins: [F64], max_factors: Int) -> Regression {
   require not spectra.is_empty(), spectra.size == proteins.size
+  claim result.factors.size <= max(max_factors, 0)
 
   mean_spectrum = mean_row(spectra)
   mean_protein = mean(proteins)
@@ -69,6 +70,8 @@ fn extract_factor(edit spectra: [Row], edit proteins: [F64], min_covariance: F64
 
 // Item n of the result is the reading with only the first n factors.
 pub fn Regression.read_by_factors(self, spectrum: [F64]) -> List<Reading> {
+  claim result.size == @factors.size + 1
+
   var left = copy spectrum
   add_scaled(edit left, -1.0, @mean_spectrum)
 

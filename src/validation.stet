@@ -53,6 +53,11 @@ pub fn cross_validate(references: References, max_factors: Int) -> List<Trial> {
     }
   }
 
+  // No more factors are tried than were asked for.
+  claim every trial in result {
+    every readings in trial.scans { readings.size <= max(max_factors, 0) + 1 }
+  }
+
   sites = references.sites()
   by_site = parallel.map(sites, site => test_site(references, site, max_factors))
   prove every k in 0..sites.size {
@@ -78,6 +83,10 @@ fn test_site(references: References, site: Str, max_factors: Int) -> List<Trial>
   }
 
   claim every trial in result { trial.site == site }
+  claim every trial in result {
+    every readings in trial.scans { readings.size <= max(max_factors, 0) + 1 }
+  }
+
   claim if fit_without(references, site, max_factors) returns learned {
     every trial in result {
       any reference in references.all { trial.is_reading_of(reference, learned) }
@@ -117,12 +126,24 @@ pub fn misread(trials: [Trial], factors: Size) -> List<Trial> {
 
 // Item n is the typical error with n factors. It stops at the most that every site's fit found.
 pub fn errors_by_factors(trials: [Trial]) -> List<F64> {
+  claim every factors, error in result { identical(error, typical_error(trials, factors)) }
+  claim every trial in trials { result.size <= trial.scans[0].size }
+
   count = trials.map(trial => trial.scans[0].size).min() else panic("there are no trials")
   List.filled_by(count, factors => typical_error(trials, factors))
 }
 
+pub spec fn is_fewest_within_5_percent(errors: [F64], factors: Int) -> Bool {
+  0 <= factors < errors.size
+    and errors.min() is some(best)
+    and errors[factors] <= 1.05 * best
+    and every fewer in 0..factors { not (errors[fewer] <= 1.05 * best) }
+}
+
 // The fewest factors whose error is close to the best. With 0, the spectra are no help.
 pub fn choose_factors(errors: [F64]) -> Size {
+  claim is_fewest_within_5_percent(errors, result)
+
   best = errors.min() else panic("the error with no factors is always there")
   errors.find_where(error => error <= close_enough * best) else panic("the best is close to itself")
 }

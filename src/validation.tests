@@ -17,6 +17,8 @@ test choose_factors {
   [2.0, 1.0, 0.32, 0.29, 0.4] => 3
   [2.0, 0.5, 0.9, 0.2]        => 3
   [2.0, 0.0, 0.0]             => 1
+  [2.0, 1.05, 1.0]            => 1
+  [2.0, 1.051, 1.0]           => 2
 }
 
 fn trial(protein: F64, estimates: [F64]) -> Trial {
