@@ -32,6 +32,9 @@
   best held-out error.
 - No more factors are tried than every held-out fit can find, so few samples outside the largest site
   mean few factors.
+- No model is saved if its factors would explain every possible smoothed spectrum, since Q could then
+  stop nothing. That takes very few wavelengths, and a narrower `--window` or a lower `--max-factors`
+  avoids it. The Q limit is never below 1e-16, so that rounding error can't cross it.
 - A load's estimate is the mean of its scans'. They disagree if one is more than three held-out errors
   from that mean.
 - A calibration sample is named for a recheck if a scan is past a limit, or is misread by more than

@@ -18,7 +18,12 @@ pub data Calibration {
 
 pub fn Calibration.factors(self) -> Size { @model.regression.factors.size }
 
-pub type Refusal = too_few_wavelengths | unordered | too_few_sites | no_signal(suspects: List<Text>)
+pub type Refusal =
+  | too_few_wavelengths
+  | unordered
+  | too_few_sites
+  | no_signal(suspects: List<Text>)
+  | nothing_left(factors: Size)
 
 Refusal is Shown {
   fn text(self) -> LogLine {
@@ -30,6 +35,10 @@ Refusal is Shown {
         var line: LogLine = "at held-out sites, the spectra do little or no better than guessing"
         for sample in suspects { line = "{line}; recheck sample {sample}" }
         line
+      }
+      :nothing_left(factors) => {
+        advice: LogLine = "try a narrower --window, or --max-factors below {factors}"
+        "the factors use up the whole smoothed spectrum, so odd loads can't be told apart; {advice}"
       }
     }
   }
@@ -68,7 +77,8 @@ pub fn calibrate(file: Spectra, window: Window, max_factors: Int) -> Calibration
 
   if file.wavelengths.size < window { fail Refusal.too_few_wavelengths }
   if not preprocess.is_in_order(file.wavelengths) { fail Refusal.unordered }
-  known = references.prepare(samples.gather(file.scans), Preprocessor(file.wavelengths, window))
+  preprocessor = Preprocessor(file.wavelengths, window)
+  known = references.prepare(samples.gather(file.scans), preprocessor)
   if known.sites().size < 2 { fail Refusal.too_few_sites }
 
   // This is fitted first, so that validation can't choose more factors than it has.
@@ -88,10 +98,21 @@ pub fn calibrate(file: Spectra, window: Window, max_factors: Int) -> Calibration
   }
 
   regression.factors.truncate(factors)
+  if not leaves_a_residual(regression, preprocessor) { fail Refusal.nothing_left(factors) }
 
   limits = learn_limits(known, regression, errors[factors])
   model = Model { wavelengths: file.wavelengths, window, limits, regression }
   Calibration { model, references: known, trials, errors }
+}
+
+// Whether Q can object to anything. With few wavelengths, the factors may explain every spectrum
+// that smoothing can give. Any spectrum is a sum of spikes, so it's enough to try those.
+fn leaves_a_residual(regression: Regression, preprocessor: Preprocessor) -> Bool {
+  size = regression.mean_spectrum.size
+  any at in 0..size {
+    preprocessor.apply(List.filled_by(size, i => if i == at { 1.0 } else { 0.0 })) is some(spike)
+      and regression.read(spike).residual > verdict.rounding_residual
+  }
 }
 
 // The limits come from single scans, which are noisier than their means, since that's what is

@@ -100,6 +100,62 @@ test "one site with nearly all the samples doesn't widen the limits" {
   expect count_estimates(assess(model_of(file), List.filled(50, odd), edit rng)) == 0
 }
 
+// Sixty samples from an instrument with only a few filters.
+fn coarse_file(wavelengths: [F64], edit rng: random.Rng) -> Spectra {
+  var file = "sample,site,protein,{wheat.cells(wavelengths)}\n"
+  for i, grain in new_grains(edit rng, 60) {
+    file.add("{i},{i % 5},{grain.protein},{wheat.cells(grain.scan(edit rng, wavelengths))}\n")
+  }
+
+  spectra.parse(file)
+}
+
+// A window of 11 leaves only two numbers of each spectrum, and a window of 5 leaves ten.
+test "factors that use up the smoothed spectrum give no model, and fewer do" {
+  var rng = random.new(u32(each(0..3)))
+  wavelengths = List.filled_by(11, i => 850.0 + 20.0 * F64(i))
+  file = coarse_file(wavelengths, edit rng)
+  expect calibrate(file, 11, 15) fails Refusal.nothing_left(2)
+  expect calibrate(file, 5, 15) fails Refusal.nothing_left(10)
+
+  ordinary = wheat.cells(Grain { protein: 12.0 }.scan(edit rng, wavelengths))
+  odd = wheat.cells(Grain { protein: 12.0, foreign: 2.0 }.scan(edit rng, wavelengths))
+  loads = spectra.parse("sample,{wheat.cells(wavelengths)}\nA,{ordinary}\nB,{odd}\n")
+  answers = calibrate(file, 5, 3).model.assess(loads)
+  expect answers[0].verdict is :estimate(_)
+  expect answers[1].verdict == :laboratory(:unexplained)
+}
+
+test "a model from few wavelengths always leaves Q something to measure" {
+  var rng = random.new(1)
+  count = each(11..=16)
+  file = coarse_file(List.filled_by(count, i => 850.0 + 200.0 * F64(i) / F64(count - 1)), edit rng)
+  fitted = calibrate(file, each(5, 7, 11), 15) catch Refusal.nothing_left(_) { return }
+  expect fitted.model.limits.residual > 1e-12
+}
+
+// Each spectrum is a blend of two shapes, with no noise, so two factors explain it exactly.
+fn blend(share: F64) -> Text {
+  wheat.wavelengths.map(at => "{(at / 40.0).sin() + share * (at / 25.0).cos()}").join(",")
+}
+
+test "rounding error sends no load to the laboratory" {
+  var file = "sample,site,protein,{wheat.cells(wheat.wavelengths)}\n"
+  for i in 0..=30 {
+    file.add("{i},{i % 5},{10.0 + F64(i) / 10.0},{blend(F64(i) / 30.0)}\n")
+  }
+
+  model = model_of(file)
+  expect model.regression.factors.size == 2
+
+  var rng = random.new(1), loads = "sample,{wheat.cells(wheat.wavelengths)}\n"
+  loads.add("wheat,{wheat.cells(Grain { protein: 12.0 }.scan(edit rng))}\n")
+  for i in 0..500 { loads.add("{i},{blend(0.2 + 0.6 * rng.float())}\n") }
+  answers = model.assess(spectra.parse(loads))
+  expect answers[0].verdict == :laboratory(:unexplained)
+  expect count_estimates(answers) == 500
+}
+
 test "other loads in the file don't affect a load's answer" {
   var rng = random.new(1)
   model = model_of(wheat.calibration_file(1))
@@ -120,6 +176,12 @@ test "results that have nothing to do with the spectra give no model" {
 
 test "results that are all the same give no model" {
   expect model_of(wheat.labeled_file(1, _ => 12.3)) fails Refusal.no_signal(_)
+}
+
+test "a refusal says what to mend" {
+  expect "{Refusal.too_few_sites}" == "holding out a site needs samples from at least two sites"
+  expect "{Refusal.no_signal(["X", "Y"])}".ends_with("; recheck sample X; recheck sample Y")
+  expect "{Refusal.nothing_left(2)}".ends_with("try a narrower --window, or --max-factors below 2")
 }
 
 fn calibrate_small(wavelengths: Str, rows: Str) -> Calibration {

@@ -11,6 +11,10 @@ const deviations = 3.0
 // For a normal distribution, the standard deviation is this many median absolute deviations.
 const deviation_per_mad = 1.4826
 
+// A smaller Q is only rounding error. A corrected spectrum has a deviation of 1, and no instrument
+// reads it to eight places.
+pub const rounding_residual = 1e-16
+
 pub type Limit = F64 where 0.0 <= it < F64.infinity()
 
 pub data Limits {
@@ -35,6 +39,7 @@ pub table Reason | message: Str {
 pub fn Limits.learn(readings: [Reading], proteins: [Protein], typical_error: F64) -> Limits {
   require not readings.is_empty(), not proteins.is_empty()
   claim identical(result.repeat_gap, 3.0 * typical_error)
+  claim result.residual >= rounding_residual
 
   // The range runs from the lowest laboratory result to the highest.
   claim proteins.has(result.lowest_protein) and proteins.has(result.highest_protein)
@@ -42,7 +47,7 @@ pub fn Limits.learn(readings: [Reading], proteins: [Protein], typical_error: F64
 
   Limits {
     distance: upper_limit(readings.map(reading => reading.distance)),
-    residual: upper_limit(readings.map(reading => reading.residual)),
+    residual: max(upper_limit(readings.map(reading => reading.residual)), rounding_residual),
     lowest_protein: proteins.min() else panic("there are proteins"),
     highest_protein: proteins.max() else panic("there are proteins"),
     repeat_gap: deviations * typical_error,

@@ -26,10 +26,10 @@ fn Grain.absorbance(self, at: F64) -> F64 {
     + 0.01 * @foreign * band(at, 875.0, 8.0)
 }
 
-pub fn Grain.scan(self, edit rng: random.Rng) -> List<F64> {
+pub fn Grain.scan(self, edit rng: random.Rng, read_at: [F64] = wavelengths) -> List<F64> {
   stretch = 0.8 + 0.4 * rng.float()
   shift = 0.2 * rng.normal()
-  wavelengths.map(at => shift + stretch * @absorbance(at) + 0.0004 * rng.normal())
+  read_at.map(at => shift + stretch * @absorbance(at) + 0.0004 * rng.normal())
 }
 
 pub fn random_grain(edit rng: random.Rng, tilt: F64) -> Grain {
