@@ -1,13 +1,15 @@
 # Notes
 
 ## Open questions
+- **Should odd calibration samples be dropped?** They're named in the report, with a warning, and kept,
+  since only a person can tell a bad scan from rare wheat. But a kept sample is part of the calibration
+  set that rule 3 compares with, so it lets milder loads of its kind get a figure (README.md has the
+  numbers). Dropping it, or refusing the fit, would stop that.
 - **What is a sample that's listed at two sites?** Holding out either site would split its scans, and
   it may just as well be two loads with one ticket number. The file is refused.
 - **How unlike is "too unlike"?** The spec gives no figure. The limits are three robust
   standard deviations above the calibration's own scans. With 60 simulated samples, that and the
   protein range send about one ordinary load in twenty to the laboratory.
-- **Should odd calibration samples be dropped?** They're named in the report and kept, since only a
-  person can tell a bad scan from rare wheat.
 
 ## Rules that must always hold
 1. Repeat scans of one sample are never split between training and testing.
@@ -38,6 +40,6 @@
 - A load's estimate is the mean of its scans'. They disagree if one is more than three held-out errors
   from that mean.
 - A calibration sample is named for a recheck if a scan is past a limit, or is misread by more than
-  three held-out errors.
+  three held-out errors, or has a held-out Q that's ten times the limit of all the held-out scans.
 - `fit` replaces an earlier model, but won't write over its own input.
 - A sample name that a spreadsheet would run as a formula is printed with `'` before it.

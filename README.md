@@ -42,6 +42,17 @@ model's, in the same order.
    standard deviations above the calibration scans' median, on a cube-root scale. It also goes if its
    scans disagree, or its estimate is outside the calibration's laboratory results.
 
+### Odd calibration samples
+
+The model learns from every sample, and **one odd sample can let milder loads of its kind through.**
+With one contaminated sample among 240, 7 of 12 simulated calibrations gave a figure to between 41 and
+97% of the loads that had a fifth as much contamination. None did without that sample. Those figures
+were within half a point. Among only 60 samples, one could also widen the Q limit a hundredfold, and
+raise the held-out error from 0.2 points to 1.1.
+
+So remove any bad samples that the report names, and fit again. It can miss several that are alike
+and come from different sites, since each then looks usual beside the others.
+
 ## What's proved, and what's tested
 
 Proved:

@@ -1,5 +1,6 @@
 import random
 import ./model { Answer }
+import ./report
 import ./rows
 import ./spectra
 import ./wheat { Grain }
@@ -12,6 +13,16 @@ fn assess(model: Model, grains: [Grain], edit rng: random.Rng) -> List<Answer> {
 
 fn new_grains(edit rng: random.Rng, count: Size) -> List<Grain> {
   List.filled_by(count, _ => wheat.random_grain(edit rng, 0.002 * rng.normal()))
+}
+
+// A calibration file of one scan for each sample, from five sites, with exact results.
+fn single_scans(count: Size, wavelengths: [F64], edit rng: random.Rng) -> Text {
+  var file = "sample,site,protein,{wheat.cells(wavelengths)}\n"
+  for i, grain in new_grains(edit rng, count) {
+    file.add("{i},{i % 5},{grain.protein},{wheat.cells(grain.scan(edit rng, wavelengths))}\n")
+  }
+
+  file
 }
 
 fn count_estimates(answers: [Answer]) -> Int {
@@ -75,11 +86,68 @@ test "noise gets no figure" (seed: u32) {
   expect model_of(wheat.calibration_file(1)).assess(loads)[0].verdict == :laboratory(:unexplained)
 }
 
-test "a contaminated calibration sample doesn't let others like it through" {
+test "a contaminated calibration sample doesn't let equally contaminated loads through" {
   var rng = random.new(1)
   odd = Grain { protein: 12.0, foreign: each(1.0, 5.0) }
   model = model_of("{wheat.calibration_file(1)}X,Ashby,12,{wheat.cells(odd.scan(edit rng))}\n")
   expect count_estimates(assess(model, List.filled(50, odd), edit rng)) == 0
+}
+
+fn contaminated(edit rng: random.Rng, foreign: F64) -> List<Grain> {
+  new_grains(edit rng, 100).map(grain => Grain { ..grain, foreign })
+}
+
+// How far each figure is from the truth, for the loads that get one.
+fn figure_errors(model: Model, grains: [Grain], edit rng: random.Rng) -> List<F64> {
+  var errors = List<F64>()
+  for i, answer in assess(model, grains, edit rng) {
+    if answer.verdict is :estimate(protein) { errors.push(protein - grains[i].protein) }
+  }
+
+  errors
+}
+
+// The model learns from a sample that's kept, so milder loads are no longer unfamiliar. That
+// mustn't be hidden, or cost a grower more than the report's error says.
+test "milder loads that an odd sample lets through are read as well as the report says" {
+  seed = u32(each(1, 2))
+  var rng = random.stream(seed, 4)
+  odd = Grain { protein: 12.0, foreign: each(2.0, 5.0, 10.0) }
+  file = "{wheat.calibration_file(seed)}X,Ashby,12,{wheat.cells(odd.scan(edit rng))}\n"
+  fitted = calibrate(spectra.parse(file), 11, 15)
+  expect report.describe(fitted).contains("\n  X: spectrum ")
+
+  errors = [0.05, 0.2, 0.5].flat_map(share => {
+    figure_errors(fitted.model, contaminated(edit rng, share * odd.foreign), edit rng)
+  })
+
+  expect rows.sum_of_squares(errors)
+    <= F64(errors.size) * (1.5 * fitted.errors[fitted.factors()]).powi(2)
+}
+
+// Whether it does depends on whether validation gives the contaminant a factor of its own.
+test "one odd sample among 240 can let milder loads through, and removing it stops them" {
+  var most_let_through = 0
+  for seed in 1..=4 {
+    var rng = random.new(u32(seed))
+    clean = single_scans(240, wheat.wavelengths, edit rng)
+    odd = wheat.cells(Grain { protein: 12.0, foreign: 5.0 }.scan(edit rng))
+    mild = contaminated(edit rng, 1.0)
+
+    errors = figure_errors(model_of("{clean}X,0,12,{odd}\n"), mild, edit rng)
+    expect errors.all(error => error.abs() < 0.5)
+    expect figure_errors(model_of(clean), mild, edit rng).is_empty()
+    most_let_through = max(most_let_through, errors.size)
+  }
+
+  expect most_let_through > 50  // README.md warns of this, so change both together.
+}
+
+test "with no odd sample, a trace of contamination gets no figure" {
+  seed = u32(each(0..5))
+  var rng = random.stream(seed, 5)
+  model = model_of(wheat.calibration_file(seed))
+  expect figure_errors(model, contaminated(edit rng, 0.4), edit rng).is_empty()
 }
 
 test "a wild calibration scan that spoils the validation is named" {
@@ -100,21 +168,11 @@ test "one site with nearly all the samples doesn't widen the limits" {
   expect count_estimates(assess(model_of(file), List.filled(50, odd), edit rng)) == 0
 }
 
-// Sixty samples from an instrument with only a few filters.
-fn coarse_file(wavelengths: [F64], edit rng: random.Rng) -> Spectra {
-  var file = "sample,site,protein,{wheat.cells(wavelengths)}\n"
-  for i, grain in new_grains(edit rng, 60) {
-    file.add("{i},{i % 5},{grain.protein},{wheat.cells(grain.scan(edit rng, wavelengths))}\n")
-  }
-
-  spectra.parse(file)
-}
-
 // A window of 11 leaves only two numbers of each spectrum, and a window of 5 leaves ten.
 test "factors that use up the smoothed spectrum give no model, and fewer do" {
   var rng = random.new(u32(each(0..3)))
   wavelengths = List.filled_by(11, i => 850.0 + 20.0 * F64(i))
-  file = coarse_file(wavelengths, edit rng)
+  file = spectra.parse(single_scans(60, wavelengths, edit rng))
   expect calibrate(file, 11, 15) fails Refusal.nothing_left(2)
   expect calibrate(file, 5, 15) fails Refusal.nothing_left(10)
 
@@ -129,7 +187,8 @@ test "factors that use up the smoothed spectrum give no model, and fewer do" {
 test "a model from few wavelengths always leaves Q something to measure" {
   var rng = random.new(1)
   count = each(11..=16)
-  file = coarse_file(List.filled_by(count, i => 850.0 + 200.0 * F64(i) / F64(count - 1)), edit rng)
+  wavelengths = List.filled_by(count, i => 850.0 + 200.0 * F64(i) / F64(count - 1))
+  file = spectra.parse(single_scans(60, wavelengths, edit rng))
   fitted = calibrate(file, each(5, 7, 11), 15) catch Refusal.nothing_left(_) { return }
   expect fitted.model.limits.residual > 1e-12
 }

@@ -6,6 +6,12 @@ import ./calibration { Calibration }
 import ./model { Answer }
 import ./validation
 
+const odd_spectra_warning = """
+  An odd spectrum can let loads that are less odd get a figure.
+  If it's a bad scan or contaminated grain, remove it and fit again.
+
+  """
+
 pub fn describe(calibration: Calibration) -> Text {
   [summary(calibration), factor_table(calibration), site_table(calibration), rechecks(calibration)]
     .filter(section => not section.is_empty())
@@ -52,19 +58,26 @@ fn site_table(calibration: Calibration) -> Text {
 
 fn rechecks(calibration: Calibration) -> Text {
   model = calibration.model
+  unexplained = validation.unexplained(calibration.trials, calibration.factors())
   var lines = ""
   for reference in calibration.references.all {
     objections =
       reference.scans.filter_map(scan => model.limits.objection(model.regression.read(scan)))
-    if objections.first() is some(reason) { lines.add("  {reference.name}: {reason.message}\n") }
+    if objections.first() is some(reason) {
+      lines.add("  {reference.name}: {reason.message}\n")
+    } else if unexplained.any(trial => trial.sample == reference.name) {
+      lines.add("  {reference.name}: spectrum has features that the other sites lack\n")
+    }
   }
 
+  has_odd_spectra = not lines.is_empty()
   for trial in validation.misread(calibration.trials, calibration.factors()) {
     estimates = trial.readings(calibration.factors()).map(reading => reading.protein.to_fixed(2))
     lines.add("  {trial.sample}: the laboratory says {trial.protein.to_fixed(2)}, ")
     lines.add("but it reads as {estimates.join(", ")}\n")
   }
 
+  if has_odd_spectra { lines.add(odd_spectra_warning) }
   if lines.is_empty() { "" } else { "Samples to recheck (the model includes them):\n{lines}" }
 }
 

@@ -11,6 +11,7 @@ test "the report names an odd spectrum and a mistyped result" {
   lines = describe(calibration.calibrate(file, 11, 3)).lines()
   expect lines.has("  X: spectrum has features that the calibration lacks")
   expect lines.any(line => line.starts_with("  Y: the laboratory says 14.00, but it reads as 1"))
+  expect lines.last() == "If it's a bad scan or contaminated grain, remove it and fit again."
 }
 
 // The samples that the report names, once these scans are added to an ordinary calibration.
@@ -31,6 +32,15 @@ test "one scan past either limit is enough to name a sample" {
     == ["X: spectrum has features that the calibration lacks"]
   expect rechecks_with(12.0, [ordinary, Grain { protein: 12.0, starch: 75.0 }])
     == ["X: spectrum is too far from the calibration samples"]
+}
+
+// With enough factors the model explains such a sample, and its own limits no longer show it.
+test "a contaminated sample is named even if the model has learned it" {
+  seed = u32(each(0..20))
+  var rng = random.stream(seed, 4)
+  odd = wheat.cells(Grain { protein: 12.0, foreign: 5.0 }.scan(edit rng))
+  file = spectra.parse("{wheat.calibration_file(seed)}X,Ashby,12,{odd}\n")
+  expect describe(calibration.calibrate(file, 11, 15)).contains("\n  X: spectrum ")
 }
 
 // The chosen factors' held-out error is about 0.17, and that of all 15 is nearer 0.3.

@@ -4,12 +4,17 @@ import parallel
 import ./pls { Reading, Regression }
 import ./references { Reference, References }
 import ./rows { mean }
+import ./verdict
 
 // More factors must do better than this ratio to be worth it, since they also fit more noise.
 const close_enough = 1.05
 
 // An error that's this many times the typical one suggests a bad scan or a mistyped result.
 const suspicious = 3.0
+
+// Each site is read by a different fit, so held-out residuals vary more than one model's do. A
+// sample has to be this many times past their limit to stand out.
+const far_past = 10.0
 
 // How one sample was read by the fit that never saw its site.
 pub data Trial {
@@ -122,6 +127,14 @@ pub fn bias(trials: [Trial], factors: Size) -> F64 {
 pub fn misread(trials: [Trial], factors: Size) -> List<Trial> {
   limit = suspicious * typical_error(trials, factors)
   trials.filter(trial => trial.errors(factors).any(error => error.abs() > limit))
+}
+
+// The samples with a feature that no other site has. The final model may have learned to explain
+// it.
+pub fn unexplained(trials: [Trial], factors: Size) -> List<Trial> {
+  residuals = trials.flat_map(trial => trial.readings(factors).map(reading => reading.residual))
+  limit = far_past * max(verdict.upper_limit(residuals), verdict.rounding_residual)
+  trials.filter(trial => trial.readings(factors).any(reading => reading.residual > limit))
 }
 
 // Item n is the typical error with n factors. It stops at the most that every site's fit found.

@@ -49,6 +49,18 @@ test "a sample is misread if one scan is off by more than three typical errors" 
   expect misread(others + [worse], 0) == [worse]
 }
 
+fn with_residuals(residuals: [F64]) -> Trial {
+  scans =
+    residuals.map(residual => List.filled(1, Reading { protein: 12.0, distance: 0.0, residual }))
+  Trial { sample: "A", site: "North", protein: 12.0, scans }
+}
+
+test "a sample is unexplained if one scan is ten times past the held-out limit" {
+  others = List.filled(5, with_residuals([1.0]))
+  odd = with_residuals([1.0, 10.1])
+  expect unexplained(others + [with_residuals([9.9]), odd], 0) == [odd]
+}
+
 test "every sample is tested once, and a few factors read it well" (seed: u32) {
   trials = trials_of(wheat.calibration_file(seed))
   expect trials.size == 60 and Set.of(trials.map(trial => trial.sample)).size == 60
@@ -56,6 +68,7 @@ test "every sample is tested once, and a few factors read it well" (seed: u32) {
   errors = errors_by_factors(trials)
   expect errors.size == 9 and errors[0] > 1.0
   expect errors[choose_factors(errors)] < 0.25
+  expect unexplained(trials, choose_factors(errors)).is_empty()
 }
 
 test "nothing about a site affects how it's read when it's held out" {

@@ -56,7 +56,7 @@ pub fn Limits.learn(readings: [Reading], proteins: [Protein], typical_error: F64
 
 // The cube root of a sum of squares is close to normal (Wilson and Hilferty). Medians keep a few
 // bad calibration scans from widening the limit enough to let others like them through.
-fn upper_limit(sums_of_squares: [F64]) -> F64 {
+pub fn upper_limit(sums_of_squares: [F64]) -> F64 {
   roots = sums_of_squares.map(sum => sum.cbrt())
   center = median(roots)
   spread = deviation_per_mad * median(roots.map(root => (root - center).abs()))
