@@ -61,14 +61,31 @@ test "a sample is unexplained if one scan is ten times past the held-out limit" 
   expect unexplained(others + [with_residuals([9.9]), odd], 0) == [odd]
 }
 
+// The error that's left without each site's bias. A simulated instrument's tilt has no bound.
+fn error_within_sites(trials: [Trial], factors: Size) -> F64 {
+  by_site = trials.group_by(trial => copy trial.site).values()
+  mean(by_site.map(site => typical_error(site, factors).powi(2) - bias(site, factors).powi(2)))
+    .sqrt()
+}
+
 test "every sample is tested once, and a few factors read it well" (seed: u32) {
   trials = trials_of(wheat.calibration_file(seed))
   expect trials.size == 60 and Set.of(trials.map(trial => trial.sample)).size == 60
 
   errors = errors_by_factors(trials)
   expect errors.size == 9 and errors[0] > 1.0
-  expect errors[choose_factors(errors)] < 0.25
+  expect error_within_sites(trials, choose_factors(errors)) < 0.2
   expect unexplained(trials, choose_factors(errors)).is_empty()
+}
+
+test "the whole held-out error is small if the instruments are much alike" {
+  errors = errors_by_factors(trials_of(wheat.calibration_file(u32(each(0..30)))))
+  expect errors[choose_factors(errors)] < 0.25
+}
+
+test "instruments that differ show in the held-out error" {
+  trials = trials_of(wheat.calibration_file(1886382957))  // Two sites are off by about 0.3.
+  expect typical_error(trials, 3) > 0.25 and error_within_sites(trials, 3) < 0.15
 }
 
 test "nothing about a site affects how it's read when it's held out" {
