@@ -97,6 +97,21 @@ pub fn Model.assess(self, loads: Spectra) -> List<Answer> {
     }
   }
 
+  // A load's answer comes from the rows with its name, and from no others.
+  claim if succeeds {
+    every answer in result {
+      answer.scan_count == loads.scans.count(scan => scan.sample == answer.sample)
+        and answer.scan_count > 0
+        and identical(
+          answer.verdict,
+          @judge(
+            Preprocessor(@wavelengths, @window),
+            loads.scans.filter(scan => scan.sample == answer.sample),
+          ),
+        )
+    }
+  }
+
   @check_wavelengths(loads.wavelengths)
   preprocessor = Preprocessor(@wavelengths, @window)
   var answers = List<Answer>()

@@ -26,6 +26,13 @@ pub fn gather(scans: [Scan]) -> Samples {
     result.by_name.values().sum(sample => sample.scans.size) == scans.size
   }
 
+  // A sample's scans are the rows with its name, in the file's order.
+  claim if succeeds {
+    every name, sample in result.by_name {
+      identical(sample.scans, scans.filter(scan => scan.sample == name))
+    }
+  }
+
   check_spellings(scans)
   var by_name = Map<Text, Sample>()
   for scan in scans {

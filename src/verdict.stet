@@ -98,6 +98,18 @@ pub fn Limits.judge(self, scans: [Reading?]) -> Verdict {
     }
   }
 
+  // The figure is the mean of the scans' estimates, and nothing else withholds it.
+  spec average = mean(scans.map(scan => scan?.protein else 0.0))
+  claim if result is :estimate(protein) { identical(protein, average) }
+  claim if @lowest_protein <= average <= @highest_protein and every scan in scans {
+    scan is some(reading)
+      and reading.residual <= @residual
+      and reading.distance <= @distance
+      and (reading.protein - average).abs() <= @repeat_gap
+  } {
+    result is :estimate(_)
+  }
+
   var estimates = List<F64>()
   for scan in scans {
     reading = scan else return :laboratory(:flat)
