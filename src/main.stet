@@ -27,7 +27,21 @@ FitOptions is cli.Cli { out as "-o --out MODEL" }
 // A file was read, but what it holds can't be used.
 data Refused { message: LogLine }
 
+// Nothing is written but by `io.save`, which leaves the old file or the new one, and never a part.
+claim never uses files except [files.read, io.save]
+claim never uses io.save except [fit]
+
 fn fit(input: cli.File, options: FitOptions) {
+  // Only a finished model is saved, and never over the spectra.
+  claim before io.save(_, saved) {
+    io.is_same_file returned false
+      and any calibration.calibrate(_, window, max_factors) returned fitted {
+        window == options.window
+          and max_factors == options.max_factors
+          and saved == fitted.model.encode().bytes
+      }
+  }
+
   if io.is_same_file(input.path(), options.out.path()) {
     fail cli.invalid("protein", "--out would overwrite the spectra")
   }
@@ -48,6 +62,13 @@ fn fit(input: cli.File, options: FitOptions) {
 fn predict(model_file: cli.File, input: cli.FileOrDash) {
   // A refused file gets no answers at all.
   claim before io.write_stdout(_) { model.Model.assess returned _ }
+
+  // An accepted one gets its answers, and nothing else is printed.
+  claim if succeeds {
+    any model.Model.assess(_, _) returned answers {
+      io.printed() == report.answers_csv(answers).bytes
+    }
+  }
 
   saved = io.read(model_file.path())
   fitted = model.decode(saved) catch e {

@@ -115,6 +115,46 @@ test "predict answers for each load in a file or on standard input" with scenari
   })
 }
 
+type Truck = Int where 0 <= it <= 3
+type Kind = low | high | contaminated | flat
+type Arrivals = List<(Truck, Kind)> where it.size <= 8
+
+fn scan_of(kind: Kind, edit rng: random.Rng) -> Text {
+  wheat.cells(match kind {
+    :low => Grain { protein: 10.0 }.scan(edit rng)
+    :high => Grain { protein: 14.0 }.scan(edit rng)
+    :contaminated => Grain { protein: 10.0, foreign: 1.0 }.scan(edit rng)
+    :flat => wheat.wavelengths.map(_ => 1.0)
+  })
+}
+
+test "a truck gets a figure just if its scans are of one clean wheat" (arrivals: Arrivals)
+    with scenarios {
+  var rng = random.new(1), file = "sample,{wheat.cells(wheat.wavelengths)}\n"
+  var trucks = Map<Int, List<Kind>>()
+  for (truck, kind) in arrivals {
+    file.add("{truck},{scan_of(kind, edit rng)}\n")
+    trucks.get_or_insert(truck, []).push(kind)
+  }
+
+  with_model(() => {
+    rows = run_command("predict model.json -", input: file).stdout.lines().map(line => "{line}")
+    expect rows.size == trucks.size + 1
+    for at, entry in trucks.entry_list() {
+      row = rows[at + 1]
+      start = "{entry.key},{entry.value.size},"
+      if entry.value.all(kind => kind == :low) or entry.value.all(kind => kind == :high) {
+        truth = if entry.value[0] == :low { 10.0 } else { 14.0 }
+        expect row.strip_prefix("{start}estimate,") is some(rest)
+          and rest.trim_suffix(",").to_float() is some(figure)
+          and figure.is_near(truth, 0.3)
+      } else {
+        expect row.starts_with("{start}laboratory,,")
+      }
+    }
+  })
+}
+
 test "predict answers for no load if the wavelengths differ" with scenarios {
   with_model(() => {
     write_file("shifted.csv", loads().replace("sample,850,854,", "sample,850,854.5,"))

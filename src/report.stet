@@ -92,6 +92,12 @@ fn answer_cells(answer: Answer) -> List<Text> {
   // A request for a laboratory test leaves the protein column empty.
   claim if answer.verdict is :laboratory(_) { result[2] == "laboratory" and result[3] == "" }
 
+  // Each figure is beside its own load's name.
+  claim result[0] == answer.sample
+  claim if answer.verdict is :estimate(protein) {
+    result[2] == "estimate" and result[3] == protein.to_fixed(2)
+  }
+
   match answer.verdict {
     :estimate(protein) => [
       answer.sample,
