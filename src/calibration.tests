@@ -43,6 +43,13 @@ test "most ordinary loads from new sites get a figure, and it's close to the tru
   expect rows.mean(squares).sqrt() < 0.2
 }
 
+test "loads are smoothed as the calibration was, whatever the window" {
+  var rng = random.new(1)
+  model = calibrate(spectra.parse(wheat.calibration_file(1)), each(5, 7, 21), 15).model
+  errors = figure_errors(model, new_grains(edit rng, 100), edit rng)
+  expect errors.size >= 85 and errors.all(error => error.abs() < 0.6)
+}
+
 test "unfamiliar grain gets no figure" {
   var rng = random.new(1)
   grains = [

@@ -54,6 +54,13 @@ test "the options reach the model" with scenarios {
   })
 }
 
+test "by default, fit smooths over 11 wavelengths and tries 15 factors" with scenarios {
+  with_tool(() => {
+    expect run_command("fit known.csv -o a.json")
+      == run_command("fit known.csv -o b.json --window 11 --max-factors 15")
+  })
+}
+
 test "a refused calibration leaves the earlier model alone" with scenarios {
   with_tool(() => {
     write_file("bad.csv", "sample,site,protein,1,2,3,4,5\nA,North,12,1,2,x,4,5\n")

@@ -79,6 +79,12 @@ test "the training samples' distances add up as Hotelling's must" (seed: u32) {
   expect math.sum_of(spectra, row => regression.read(row).distance).is_near(4.0 * 11.0, 1e-8)
 }
 
+test "a faint band that carries the protein still gets its factor" {
+  faint = 1e-7
+  spectra: List<Row> = [[1.0, faint], [1.0, -faint], [-1.0, faint], [-1.0, -faint]]
+  expect fit(spectra, [13.0, 11.0, 13.0, 11.0], 5).read([0.0, faint]).protein.is_near(13.0, 1e-9)
+}
+
 test "finds no factors where nothing varies" {
   expect fit([[1.0, 2.0]], [10.0], 5).factors.is_empty()
   expect fit([[1.0, 2.0], [1.0, 2.0]], [10.0, 11.0], 5).factors.is_empty()

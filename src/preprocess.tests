@@ -56,4 +56,5 @@ test is_in_order {
   [4.0, 2.0, 1.0] => true
   [1.0, 4.0, 2.0] => false
   [1.0, 2.0, 2.0] => false
+  [2.0, 2.0, 1.0] => false
 }

@@ -16,6 +16,16 @@ test "a sample at two sites is refused" {
   }
 }
 
+test "names are compared as people read them, and not only in ASCII" {
+  (first, second) = each(("Müller", "MÜLLER"), ("Müller", "Mu\u{308}ller"))
+  expect gather_rows("{first},North,1\n{second},South,1\n") fails BadFile {
+    problem: :respelled(_, _),
+    ..,
+  }
+
+  expect gather_rows("A,North,1\nA\u{a0},North,1\n").by_name.keys() == ["A"]
+}
+
 test "a name with two spellings is refused" {
   expect gather_rows("A1,North,1\na1,South,1\n") fails BadFile {
     line: 3,
