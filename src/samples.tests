@@ -26,6 +26,19 @@ test "names are compared as people read them, and not only in ASCII" {
   expect gather_rows("A,North,1\nA\u{a0},North,1\n").by_name.keys() == ["A"]
 }
 
+test "an invisible character can't split a sample or a site" {
+  hidden = each("\u{200b}", "\u{200d}", "\u{feff}", "\u{ad}", "\u{2060}")
+  expect gather_rows("A1,North,1\nA{hidden}1,South,1\n") fails BadFile {
+    line: 3,
+    problem: :respelled(_, "A1"),
+  }
+
+  expect gather_rows("A,North,1\nB,North {hidden},1\n") fails BadFile {
+    line: 3,
+    problem: :respelled(_, "North"),
+  }
+}
+
 test "a name with two spellings is refused" {
   expect gather_rows("A1,North,1\na1,South,1\n") fails BadFile {
     line: 3,

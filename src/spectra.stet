@@ -44,7 +44,9 @@ BadFile is Shown {
       :unprintable_name(name) => "the name {name} has a control character"
       :bad_protein(cell) => "protein must be a percentage above 0 and below 100, and is {cell}"
       :bad_absorbance(wavelength, cell) => "the absorbance at {wavelength} isn't a number: {cell}"
-      :respelled(name, earlier) => "{name} was spelled {earlier} on an earlier line"
+      :respelled(name, earlier) => {
+        "{name} was spelled {earlier} on an earlier line; look for capitals or invisible characters"
+      }
       :two_sites(sample) => "sample {sample} has another site on an earlier line"
       :no_site => "a calibration scan needs a site"
       :no_protein => "a calibration scan needs a protein result"
