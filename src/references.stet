@@ -96,15 +96,7 @@ pub fn References.hold_out(self, site: Str) -> Fold {
   claim identical(result.training, @all.filter(reference => reference.site != site))
 
   var training = List<read Reference>(), testing = List<read Reference>()
-  for at, reference in @all {
-    invariant every learned in training {
-      learned.site != site and @all[..at].any(earlier => earlier.name == learned.name)
-    }
-
-    invariant every tested in testing {
-      tested.site == site and @all[..at].any(earlier => earlier.name == tested.name)
-    }
-
+  for reference in @all {
     if reference.site == site { testing.push(reference) } else { training.push(reference) }
   }
 

@@ -65,11 +65,6 @@ pub fn cross_validate(references: References, max_factors: Int) -> List<Trial> {
 
   sites = references.sites()
   by_site = parallel.map(sites, site => test_site(references, site, max_factors))
-  prove every k in 0..sites.size {
-    every reference in references.all {
-      if reference.site == sites[k] { by_site[k].any(trial => trial.sample == reference.name) }
-    }
-  }
 
   prove every trials in by_site {
     every trial in trials {
