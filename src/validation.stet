@@ -136,6 +136,7 @@ pub fn unexplained(trials: [Trial], factors: Size) -> List<Trial> {
 pub fn errors_by_factors(trials: [Trial]) -> List<F64> {
   claim every factors, error in result { identical(error, typical_error(trials, factors)) }
   claim every trial in trials { result.size <= trial.scans[0].size }
+  claim any trial in trials { result.size == trial.scans[0].size }
 
   count = trials.map(trial => trial.scans[0].size).min() else panic("there are no trials")
   List.filled_by(count, factors => typical_error(trials, factors))
