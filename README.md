@@ -42,6 +42,9 @@ model's, in the same order.
    standard deviations above the calibration scans' median, on a cube-root scale. It also goes if its
    scans disagree, or its estimate is outside the calibration's laboratory results.
 
+With very few wavelengths, the factors may use up all that smoothing leaves, so that Q could stop
+nothing. `fit` then saves no model. Use a narrower `--window` or a lower `--max-factors`.
+
 ### Odd calibration samples
 
 The model learns from every sample, and **one odd sample can let milder loads of its kind through.**
@@ -55,22 +58,35 @@ and come from different sites, since each then looks usual beside the others.
 
 ## What's proved, and what's tested
 
-Proved:
-- All scans with one sample name are kept together. Holding out a site tests all of its samples and
-  trains on all the rest, with no sample or site on both sides.
-- A load gets no figure if any of its scans is past the model's T² or Q limit, or gave no reading. A
-  laboratory request has an empty protein cell.
-- An estimate, before it's rounded, lies within the model's protein range.
+Proved of `fit`:
+- All scans with one sample name are kept together, and nothing of another sample is mixed in.
+- Every sample is tested, by a fit to all the other sites' samples and nothing else. So no sample or
+  site is on both sides.
+- The model has the fewest factors whose held-out error is within 5% of the best, and no more than
+  `--max-factors`. Its limit on repeat scans is three times that same error.
+- The model keeps the wavelengths and the window that it was calibrated with.
+- The only thing that's ever saved is a finished model, and its JSON reads back as exactly that model.
+
+Proved of `predict`:
 - Loads whose wavelength list differs from the model's are refused, and no answer is printed.
-- In a file that's accepted, every load gets exactly one answer.
-- The JSON that's written for a model reads back as exactly that model.
+- In a file that's accepted, every load gets exactly one answer, from its own rows alone.
+- A load gets no figure if any of its scans is past the model's T² or Q limit, gave no reading, or is
+  further from their mean than the model allows. A laboratory request has an empty protein cell.
+- A figure is the mean of the scans' estimates. Before it's rounded, it lies within the model's protein
+  range. A load that's within all of these limits does get one.
+
+The proofs start from the rows that were read, and end at each answer's cells. They say which numbers
+go into each calculation, and not that its formula is right, or that a good file is accepted.
 
 Only tested:
-- The arithmetic: scatter correction, smoothing, the regression, T² and Q, learning the limits, and
-  choosing the factors. It's compared with published weights and with two other algorithms.
-- That validation fits on the training side alone, that ordinary loads do get a figure, and that
-  loads don't affect each other.
-- Reading the CSV and printing the answers as rows.
+- The arithmetic: scatter correction, smoothing, the regression, the held-out error, T² and Q, and
+  learning their limits. It's compared with published weights and with two other algorithms.
+- That those limits stop contaminated grain and pass ordinary loads, and what an odd calibration sample
+  does to them.
+- That a fit is refused if it leaves Q nothing to measure.
+- The report, and which samples it names.
+- Reading the CSV, refusing two spellings of a name, and writing the answers' cells as rows.
+- That the commands hand the named files' contents to the proved code.
 - That a failed or interrupted `fit` leaves a whole model, the old or the new.
 
 A model file's sizes and limits are checked each time it's loaded.
