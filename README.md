@@ -62,8 +62,8 @@ Proved of `fit`:
 - All scans with one sample name are kept together, and nothing of another sample is mixed in.
 - Every sample is tested, by a fit to all the other sites' samples and nothing else. So no sample or
   site is on both sides.
-- The model has the fewest factors whose held-out error is within 5% of the best, and no more than
-  `--max-factors`. Its limit on repeat scans is three times that same error.
+- The model has the fewest factors whose held-out error is within 5% of the best one tried, and no more
+  than `--max-factors`. Its limit on repeat scans is three times that same error.
 - The model keeps the wavelengths and the window that it was calibrated with.
 - The only thing that's ever saved is a finished model, and its JSON reads back as exactly that model.
 
@@ -75,12 +75,13 @@ Proved of `predict`:
 - A figure is the mean of the scans' estimates. Before it's rounded, it lies within the model's protein
   range. A load that's within all of these limits does get one.
 
-The proofs start from the rows that were read, and end at each answer's cells. They say which numbers
-go into each calculation, and not that its formula is right, or that a good file is accepted.
+The proofs start from the rows that were read, and end at each answer's cells. They don't say that
+a formula is right, or that a good file is accepted.
 
 Only tested:
 - The arithmetic: scatter correction, smoothing, the regression, the held-out error, T² and Q, and
   learning their limits. It's compared with published weights and with two other algorithms.
+- That the saved regression and its limits are learned from all the samples.
 - That those limits stop contaminated grain and pass ordinary loads, and what an odd calibration sample
   does to them.
 - That a fit is refused if it leaves Q nothing to measure.

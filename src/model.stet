@@ -65,6 +65,10 @@ spec fn Model.is_familiar(self, preprocessor: Preprocessor, scan: Scan) -> Bool 
 
 fn Model.judge(self, preprocessor: Preprocessor, scans: [Scan]) -> Verdict {
   require not scans.is_empty()
+
+  // This carries the claims of `Limits.judge` through to `assess`.
+  claim identical(result, @limits.judge(scans.map(scan => @read(preprocessor, scan.absorbances))))
+
   claim if result is :estimate(_) {
     every scan in scans { @is_familiar(preprocessor, scan) }
   }
