@@ -39,6 +39,24 @@ test "an invisible character can't split a sample or a site" {
   }
 }
 
+test "a no-break space or a doubled space can't split a sample or a site" {
+  gap = each("\u{a0}", "  ")
+  expect gather_rows("A 1,North,1\nA{gap}1,South,1\n") fails BadFile {
+    line: 3,
+    problem: :respelled(_, "A 1"),
+  }
+
+  expect gather_rows("A,North Farm,1\nB,North{gap}Farm,1\n") fails BadFile {
+    line: 3,
+    problem: :respelled(_, "North Farm"),
+  }
+}
+
+test "a name with nothing to see is blank" {
+  expect gather_rows("\u{200b},North,1\n") fails BadFile { line: 2, problem: :blank_sample }
+  expect gather_rows("A,\u{200b},1\n").by_name.values()[0].site == ""
+}
+
 test "a name with two spellings is refused" {
   expect gather_rows("A1,North,1\na1,South,1\n") fails BadFile {
     line: 3,
