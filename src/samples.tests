@@ -1,3 +1,4 @@
+import unicode
 import ./spectra
 
 fn gather_rows(rows: Str) -> Samples { gather(spectra.parse("sample,site,850\n{rows}").scans) }
@@ -55,6 +56,34 @@ test "a no-break space or a doubled space can't split a sample or a site" {
 test "a name with nothing to see is blank" {
   expect gather_rows("\u{200b},North,1\n") fails BadFile { line: 2, problem: :blank_sample }
   expect gather_rows("A,\u{200b},1\n").by_name.values()[0].site == ""
+}
+
+// Every character that leaves no ink, by Unicode's own lists.
+fn inkless(property: Str) -> List<Char> {
+  ranges = unicode.property_ranges(property) else panic("Unicode has this property")
+  var chars = List<Char>()
+  for range in ranges.chunks(2) {
+    for code in range[0]..=range[1] { chars.push(Char.of(u32(code)) else panic("a character")) }
+  }
+
+  chars
+}
+
+// A file that's refused has none.
+fn count_names(first: Str, second: Str) -> Int {
+  samples = gather_rows("\"{first}\",X,1\n\"{second}\",X,1\n").by_name.size catch _ { 0 }
+  sites = gather_rows("A,\"{first}\",1\nB,\"{second}\",1\n").by_name.values() catch _ { [] }
+  max(samples, Set.of(sites.map(sample => copy sample.site)).size)
+}
+
+test "names that have the same words are never taken for two, and others are" {
+  for c in inkless("White_Space") { expect count_names("A 1", "A{c}1") < 2 }
+  for c in inkless("White_Space") + inkless("Default_Ignorable_Code_Point") {
+    for name in ["{c}A 1", "A{c} 1", "A {c} 1", "A 1 {c}"] { expect count_names("A 1", name) < 2 }
+    expect count_names("", "{c} {c}") < 2
+  }
+
+  expect count_names("1 11", "11 1") == 2
 }
 
 test "a name with two spellings is refused" {
