@@ -23,8 +23,10 @@
 ## Other rules
 - One bad row refuses the whole file, and the message gives its line. So does a column that isn't
   `sample`, `site`, `protein` or a wavelength, since it may be a mistyped wavelength.
-- Spaces around a name are dropped. Two sample or site names that differ only in case or in invisible
-  characters are refused, and so is a name with a control character.
+- Spaces around a name are dropped. Two sample or site names that differ only in case, in invisible
+  characters or in the kind or number of spaces between their words are refused, and so is a name with
+  a control character. A name with nothing visible in it is blank. Any other difference makes two names,
+  even `A1` and `A 1`, or a hyphen and a dash.
 - Every calibration row needs a site, a protein result and a spectrum that isn't flat. Repeat scans
   must give the same result.
 - A `protein` cell is above 0 and below 100. In a file of loads it may be blank, and it isn't used.

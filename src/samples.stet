@@ -58,16 +58,6 @@ fn check_spellings(scans: [Scan]) {
 }
 
 fn check_spelling(edit spellings: Map<Text, Text>, name: Str, line: Int) {
-  earlier = spellings.get_or_insert(unicode.name_key(without_invisibles(name)), name)
+  earlier = spellings.get_or_insert(unicode.name_key(spectra.as_seen(name)), name)
   if earlier != name { fail BadFile { line, problem: :respelled(name, earlier) } }
-}
-
-// Pasting can bring in a zero-width space or a soft hyphen, which nobody would see in the file.
-fn without_invisibles(name: Str) -> Text {
-  var visible = ""
-  for c in name.chars {
-    if not unicode.is_default_ignorable(c) { visible.push_char(c) }
-  }
-
-  visible
 }

@@ -45,7 +45,8 @@ BadFile is Shown {
       :bad_protein(cell) => "protein must be a percentage above 0 and below 100, and is {cell}"
       :bad_absorbance(wavelength, cell) => "the absorbance at {wavelength} isn't a number: {cell}"
       :respelled(name, earlier) => {
-        "{name} was spelled {earlier} on an earlier line; look for capitals or invisible characters"
+        hint: LogLine = "look for capitals, spaces or invisible characters"
+        "{name} was spelled {earlier} on an earlier line; {hint}"
       }
       :two_sites(sample) => "sample {sample} has another site on an earlier line"
       :no_site => "a calibration scan needs a site"
@@ -78,13 +79,24 @@ fn wavelength_columns(header: csv.Reader) -> List<WavelengthColumn> {
   columns
 }
 
+// A name's words, with one plain space between them. Pasting can bring in a no-break space, a
+// zero-width one or a soft hyphen, which nobody would see in the file.
+pub fn as_seen(name: Str) -> Text {
+  var visible = ""
+  for c in name.chars {
+    if not unicode.is_default_ignorable(c) { visible.push_char(c) }
+  }
+
+  unicode.words(visible).join(" ")
+}
+
 fn read_name(row: csv.Reader, column: Str) -> Text {
   name = unicode.trim(row.get(column) else "")
   if name.chars.any(c => c.is_unsafe_to_print()) {
     fail BadFile { line: row.line, problem: :unprintable_name(name) }
   }
 
-  name
+  if as_seen(name).is_empty() { "" } else { name }
 }
 
 fn read_protein(row: csv.Reader) -> Protein? {
