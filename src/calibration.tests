@@ -100,6 +100,29 @@ test "a contaminated calibration sample doesn't let equally contaminated loads t
   expect count_estimates(assess(model, List.filled(50, odd), edit rng)) == 0
 }
 
+// A laboratory may scan one check sample every morning.
+fn with_check_sample(grain: Grain, scans: Size, edit rng: random.Rng) -> Text {
+  var file = wheat.calibration_file(1)
+  for _ in 0..scans {
+    file.add("X,Ashby,{grain.protein},{wheat.cells(grain.scan(edit rng))}\n")
+  }
+
+  file
+}
+
+test "a sample that's scanned very often doesn't send ordinary loads to the laboratory" {
+  var rng = random.new(1)
+  model = model_of(with_check_sample(Grain { protein: 12.0 }, 400, edit rng))
+  expect count_estimates(assess(model, new_grains(edit rng, 200), edit rng)) >= 170
+}
+
+test "an odd sample that's scanned very often doesn't become the usual" {
+  var rng = random.new(1)
+  odd = Grain { protein: 12.0, foreign: 1.0 }
+  model = model_of(with_check_sample(odd, 130, edit rng))
+  expect count_estimates(assess(model, List.filled(50, odd), edit rng)) == 0
+}
+
 fn contaminated(edit rng: random.Rng, foreign: F64) -> List<Grain> {
   new_grains(edit rng, 100).map(grain => Grain { ..grain, foreign })
 }
