@@ -123,6 +123,38 @@ test "an odd sample that's scanned very often doesn't become the usual" {
   expect count_estimates(assess(model, List.filled(50, odd), edit rng)) == 0
 }
 
+type SampleNumber = Int where 0 <= it <= 60
+type Copies = Int where 1 <= it <= 150
+type Repeats = List<(SampleNumber, Copies)> where it.size <= 3
+
+// Every number that a load's answer depends on, besides its own spectrum.
+fn Calibration.numbers(self) -> List<F64> {
+  limits = @model.limits
+  probe = @model.regression.read(@references.all[0].mean_scan)
+  [limits.distance, limits.residual, limits.repeat_gap, probe.protein, probe.distance]
+    + [limits.lowest_protein, limits.highest_protein, probe.residual]
+}
+
+fn Calibration.recheck_names(self) -> Set<Text> {
+  lines = report.describe(self).lines().filter(line => line.starts_with("  ") and line.has(':'))
+  Set.of(lines.map(line => "{line.cut(':').0}"))
+}
+
+test "how often a sample's scans are listed changes no limit and no recheck" (repeats: Repeats) {
+  var rng = random.new(1)
+  file = with_check_sample(Grain { protein: 12.0, foreign: 2.0 }, 2, edit rng)
+  lines = file.lines()
+  var repeated = copy file
+  for (sample, copies) in repeats {
+    repeated.add("{lines[1 + 2 * sample]}\n{lines[2 + 2 * sample]}\n".repeat(copies))
+  }
+
+  before = calibrate(spectra.parse(file), 11, 6)
+  after = calibrate(spectra.parse(repeated), 11, 6)
+  for i, number in after.numbers() { expect (number / before.numbers()[i]).is_near(1.0, 1e-6) }
+  expect after.recheck_names() == before.recheck_names()
+}
+
 fn contaminated(edit rng: random.Rng, foreign: F64) -> List<Grain> {
   new_grains(edit rng, 100).map(grain => Grain { ..grain, foreign })
 }

@@ -61,6 +61,13 @@ test "a sample is unexplained if one scan is ten times past the held-out limit" 
   expect unexplained(others + [with_residuals([9.9]), odd], 0) == [odd]
 }
 
+test "which samples are unexplained doesn't depend on how often each was scanned" {
+  usual = with_residuals(List.filled(each(1, 50), 1.0))
+  quiet = with_residuals(List.filled(each(1, 50), 0.01))
+  odd = with_residuals(List.filled(each(1, 50), 10.1))
+  expect unexplained(List.filled(3, usual) + [quiet, odd], 0) == [odd]
+}
+
 // The error that's left without each site's bias. A simulated instrument's tilt has no bound.
 fn error_within_sites(trials: [Trial], factors: Size) -> F64 {
   by_site = trials.group_by(trial => copy trial.site).values()
