@@ -39,8 +39,9 @@ model's, in the same order.
    choice, it's slightly optimistic.
 3. A load goes to the laboratory if any of its scans is flat, has too much that the factors can't
    explain (Q residual), or lies too far along them (Hotelling's T²). Both limits are three robust
-   standard deviations above the calibration scans' median, on a cube-root scale. It also goes if its
-   scans disagree, or its estimate is outside the calibration's laboratory results.
+   standard deviations above the calibration scans' median, on a cube-root scale, where each sample
+   counts the same however often it was scanned. A load also goes if its scans disagree,
+   or its estimate is outside the calibration's laboratory results.
 
 With very few wavelengths, the factors may use up all that smoothing leaves, so that Q could stop
 nothing. `fit` then saves no model. Use a narrower `--window` or a lower `--max-factors`.

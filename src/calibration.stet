@@ -119,6 +119,6 @@ fn leaves_a_residual(regression: Regression, preprocessor: Preprocessor) -> Bool
 // judged. They don't come from the held-out readings. If one site has most of the samples, the fit
 // without it is a poor one, and its readings would make the limits wide enough for anything.
 fn learn_limits(known: References, regression: Regression, typical_error: F64) -> Limits {
-  readings = known.all.flat_map(reference => reference.scans.map(scan => regression.read(scan)))
+  readings = known.all.map(reference => reference.scans.map(scan => regression.read(scan)))
   Limits.learn(readings, known.all.map(reference => reference.protein), typical_error)
 }

@@ -127,8 +127,7 @@ pub fn misread(trials: [Trial], factors: Size) -> List<Trial> {
 // The samples with a feature that no other site has. The final model may have learned to explain
 // it.
 pub fn unexplained(trials: [Trial], factors: Size) -> List<Trial> {
-  residuals = trials.flat_map(trial => trial.readings(factors).map(reading => reading.residual))
-  limit = far_past * max(verdict.upper_limit(residuals), verdict.rounding_residual)
+  limit = far_past * verdict.residual_limit(trials.map(trial => trial.readings(factors)))
   trials.filter(trial => trial.readings(factors).any(reading => reading.residual > limit))
 }
 

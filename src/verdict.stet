@@ -1,8 +1,7 @@
 // Decides whether a load gets a protein figure or goes to the laboratory.
 
-import sorted
 import ./pls { Reading }
-import ./rows { mean }
+import ./rows { Row, mean }
 import ./spectra { Protein }
 
 // How many standard deviations from the usual is too many.
@@ -35,8 +34,8 @@ pub table Reason | message: Str {
   out_of_range   | "protein is outside the calibrated range"
 }
 
-// Takes the readings of the calibration's own scans.
-pub fn Limits.learn(readings: [Reading], proteins: [Protein], typical_error: F64) -> Limits {
+// Takes the readings of the calibration's own scans, with a list for each sample.
+pub fn Limits.learn(readings: [List<Reading>], proteins: [Protein], typical_error: F64) -> Limits {
   require not readings.is_empty(), not proteins.is_empty()
   claim identical(result.repeat_gap, 3.0 * typical_error)
   claim result.residual >= rounding_residual
@@ -46,25 +45,48 @@ pub fn Limits.learn(readings: [Reading], proteins: [Protein], typical_error: F64
   claim every protein in proteins { result.lowest_protein <= protein <= result.highest_protein }
 
   Limits {
-    distance: upper_limit(readings.map(reading => reading.distance)),
-    residual: max(upper_limit(readings.map(reading => reading.residual)), rounding_residual),
+    distance: upper_limit(readings.map(scans => scans.map(scan => scan.distance))),
+    residual: residual_limit(readings),
     lowest_protein: proteins.min() else panic("there are proteins"),
     highest_protein: proteins.max() else panic("there are proteins"),
     repeat_gap: deviations * typical_error,
   }
 }
 
+pub fn residual_limit(readings: [List<Reading>]) -> F64 {
+  max(upper_limit(readings.map(scans => scans.map(scan => scan.residual))), rounding_residual)
+}
+
 // The cube root of a sum of squares is close to normal (Wilson and Hilferty). Medians keep a few
-// bad calibration scans from widening the limit enough to let others like them through.
-pub fn upper_limit(sums_of_squares: [F64]) -> F64 {
-  roots = sums_of_squares.map(sum => sum.cbrt())
+// bad calibration samples from widening the limit enough to let others like them through.
+fn upper_limit(sums_of_squares: [Row]) -> F64 {
+  roots = sums_of_squares.map(scans => scans.map(sum => sum.cbrt()))
   center = median(roots)
-  spread = deviation_per_mad * median(roots.map(root => (root - center).abs()))
+  spread = deviation_per_mad * median(roots.map(scans => scans.map(root => (root - center).abs())))
   (center + deviations * spread).powi(3)
 }
 
-fn median(numbers: [F64]) -> F64 {
-  (sorted.quantiles(numbers, [0.5]) else panic("a calibration reading isn't a number"))[0]
+data Vote { number: F64, weight: F64 }
+
+// Takes a row for each sample. A sample's scans share one vote, however many there are.
+fn median(samples: [Row]) -> F64 {
+  votes = samples
+    .flat_map(scans => scans.map(number => Vote { number, weight: 1.0 / F64(scans.size) }))
+    .sorted_by(vote => vote.number)
+
+  // This is a hair under half, so that rounding in the weights can't break a tie.
+  half = F64(samples.size) * (0.5 - 1e-10)
+  (number_reaching(votes, half) + number_reaching(votes.reversed(), half)) / 2.0
+}
+
+fn number_reaching(votes: [Vote], weight: F64) -> F64 {
+  var total = 0.0
+  for vote in votes {
+    total += vote.weight
+    if total >= weight { return vote.number }
+  }
+
+  panic("every sample has a scan, so the votes add up to more than half")
 }
 
 // Why a scan is too unlike the calibration set, if it is. Each test is written so that NaN fails.

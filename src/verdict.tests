@@ -1,4 +1,5 @@
 import random
+import sorted
 
 const limits = Limits {
   distance: 10.0,
@@ -48,7 +49,7 @@ test "a distance or a residual that isn't a number is past its limit" {
 
 test "learns each limit from its own numbers" {
   readings = [1.0, 8.0, 27.0].map(x => Reading { protein: 0.0, distance: x, residual: x / 8.0 })
-  learned = Limits.learn(readings, [12.0, 9.5, 14.0], 0.25)
+  learned = Limits.learn(readings.map(reading => [reading]), [12.0, 9.5, 14.0], 0.25)
   expect learned.distance.is_near(268.06, 0.01)  // (2 + 3 × 1.4826)³
   expect learned.residual.is_near(268.06 / 8.0, 0.01)
   expect learned.lowest_protein == 9.5 and learned.highest_protein == 14.0
@@ -60,6 +61,20 @@ test "the limit is near the chi-squared distribution's, even with a few wild sca
   sums = List.filled_by(20_000, _ => rows.sum_of_squares(List.filled_by(5, _ => rng.normal())))
 
   // With five degrees of freedom, 19.8 has as much above it as three deviations of a normal do.
-  expect upper_limit(sums).is_near(19.8, 1.0)
-  expect upper_limit(sums + List.filled(400, 1e9)).is_near(19.8, 2.5)
+  samples: List<Row> = sums.map(sum => [sum])
+  expect upper_limit(samples).is_near(19.8, 1.0)
+  expect upper_limit(samples + List.filled(400, List.filled(1, 1e9))).is_near(19.8, 2.5)
+}
+
+type Level = Int where 0 <= it <= 20
+type Scans = List<Level> where 1 <= it.size <= 4
+
+// Twelve is a multiple of every number of scans, so each sample can be given twelve equal votes.
+test "the median is the plain one, once every sample has as many scans" (
+  first: Scans,
+  rest: List<Scans>,
+) {
+  samples = ([first] + rest).map(scans => scans.map(level => F64(level)))
+  evened = samples.flat_map(scans => List.filled_by(12, i => scans[i % scans.size]))
+  expect median(samples) == (try sorted.quantiles(evened, [0.5]))[0]
 }
