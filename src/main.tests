@@ -176,6 +176,36 @@ test "predict answers for no load if the wavelengths differ" with scenarios {
   })
 }
 
+// An earlier version of `fit` saved this. Its two factors explain every smoothed spectrum.
+const blind_model = """
+  \{"wavelengths":[870,910,950,990,1030],"window":5,
+  "limits":\{"distance":12.469058201701296,"residual":2.2173751288835024e-29,
+  "lowest_protein":8.99,"highest_protein":14.86,"repeat_gap":4.684276498677642},
+  "regression":\{"mean_protein":12.070666666666666,
+  "mean_spectrum":[-1.479545275341382,-0.4597832392371913,0.2799893984334996,
+  0.739772637670691,0.9195664784743822],
+  "factors":[\{"slope":29.192788145901186,"score_variance":0.0003727939777922042,
+  "weights":[0.21435827395227788,-0.37646965570291424,-0.48364879267905425,
+  -0.10717913697614431,0.7529393114058208],
+  "loadings":[0.2968304259158852,-0.3587003972133951,-0.5071156101713383,
+  -0.14841521295794524,0.7174007944267857]},
+  \{"slope":493.11550221880174,"score_variance":0.0000022755844557913824,
+  "weights":[-0.7998529965578092,-0.17233447061892948,0.22759202765997166,
+  0.39992649827887844,0.34466894123782554],
+  "loadings":[-0.7998529965578288,-0.1723344706189408,0.227592027659949,
+  0.3999264982788617,0.3446689412378086]}]}}
+  """
+
+test "predict refuses a saved model that leaves Q nothing to measure" with scenarios {
+  with_model(() => {
+    write_file("blind.json", blind_model)
+    contaminated = "sample,870,910,950,990,1030\nA,2.11495,2.36308,2.53569,2.79973,2.73996\n"
+    expect run_command("predict blind.json -", input: contaminated) == refused(
+      "blind.json: not a usable model: its factors use up the whole smoothed spectrum, so fit it again"
+    )
+  })
+}
+
 test "predict refuses a file that isn't a model" with scenarios {
   with_model(() => {
     result = run_command("predict loads.csv loads.csv")
