@@ -70,6 +70,9 @@ pub fn calibrate(file: Spectra, window: Window, max_factors: Int) -> Calibration
       and 1 <= result.factors() <= max_factors
   }
 
+  // Its Q can object to something.
+  claim if succeeds { result.model.leaves_a_residual() }
+
   // Repeat scans are held to the error of the model that's saved, and not of a poorer one.
   claim if succeeds {
     identical(result.model.limits.repeat_gap, 3.0 * result.errors[result.factors()])
@@ -98,21 +101,11 @@ pub fn calibrate(file: Spectra, window: Window, max_factors: Int) -> Calibration
   }
 
   regression.factors.truncate(factors)
-  if not leaves_a_residual(regression, preprocessor) { fail Refusal.nothing_left(factors) }
-
   limits = learn_limits(known, regression, errors[factors])
   model = Model { wavelengths: file.wavelengths, window, limits, regression }
-  Calibration { model, references: known, trials, errors }
-}
+  if not model.leaves_a_residual() { fail Refusal.nothing_left(factors) }
 
-// Whether Q can object to anything. With few wavelengths, the factors may explain every spectrum
-// that smoothing can give. Any spectrum is a sum of spikes, so it's enough to try those.
-fn leaves_a_residual(regression: Regression, preprocessor: Preprocessor) -> Bool {
-  size = regression.mean_spectrum.size
-  any at in 0..size {
-    preprocessor.apply(List.filled_by(size, i => if i == at { 1.0 } else { 0.0 })) is some(spike)
-      and regression.read(spike).residual > verdict.rounding_residual
-  }
+  Calibration { model, references: known, trials, errors }
 }
 
 // The limits come from single scans, which are noisier than their means, since that's what is

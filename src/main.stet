@@ -63,6 +63,9 @@ fn predict(model_file: cli.File, input: cli.FileOrDash) {
   // A refused file gets no answers at all.
   claim before io.write_stdout(_) { model.Model.assess returned _ }
 
+  // Whichever version saved it, a model is only used if its Q can object to something.
+  claim before model.Model.assess(used, _) { used.leaves_a_residual() }
+
   // An accepted one gets its answers, and nothing else is printed.
   claim if succeeds {
     any model.Model.assess(_, _) returned answers {

@@ -13,6 +13,17 @@ pub data Model { wavelengths: List<F64>, window: Window, limits: Limits, regress
 
 pub Model is Json { is_saved = true }
 
+// Whether Q can object to anything. With few wavelengths, the factors may explain every spectrum
+// that smoothing can give. Any spectrum is a sum of spikes, so it's enough to try those.
+pub fn Model.leaves_a_residual(self) -> Bool {
+  preprocessor = Preprocessor(@wavelengths, @window)
+  any at in 0..@wavelengths.size {
+    @read(preprocessor, List.filled_by(@wavelengths.size, i => if i == at { 1.0 } else { 0.0 }))
+        is some(reading)
+      and reading.residual > verdict.rounding_residual
+  }
+}
+
 pub fn Model.encode(self) -> Text {
   // Not a digit is lost, so a saved model gives the answers that the fitted one would.
   claim json.try_decode<Model>(result) is some(saved) and identical(saved, self)
