@@ -38,7 +38,7 @@
   mean few factors.
 - No model is saved if its factors would explain every possible smoothed spectrum, since Q could then
   stop nothing. That takes very few wavelengths, and a narrower `--window` or a lower `--max-factors`
-  avoids it. The Q limit is never below 1e-16, so that rounding error can't cross it.
+  avoids it. `predict` refuses such a model too. The Q limit is never below 1e-16, so that rounding error can't cross it.
 - A load's estimate is the mean of its scans'. They disagree if one is more than three held-out errors
   from that mean.
 - A calibration sample is named for a recheck if a scan is past a limit, or is misread by more than

@@ -31,7 +31,21 @@ pub fn Model.encode(self) -> Text {
   json.encode(self)
 }
 
-pub fn decode(saved: [u8]) -> Model { json.decode_saved<Model>(saved) }
+pub data NothingLeft {}
+
+NothingLeft is Shown {
+  fn text(self) -> LogLine {
+    "its factors use up the whole smoothed spectrum, so fit it again"
+  }
+}
+
+pub fn decode(saved: [u8]) -> Model {
+  claim if succeeds { result.leaves_a_residual() }
+
+  model = json.decode_saved<Model>(saved)
+  if not model.leaves_a_residual() { fail NothingLeft {} }
+  model
+}
 
 pub data Answer { sample: Text, scan_count: Size, verdict: Verdict }
 
