@@ -218,6 +218,24 @@ test "a wild calibration scan that spoils the validation is named" {
   expect model_of("{wheat.calibration_file(1)}X,Ashby,12,{scan}\n") fails Refusal.no_signal(["X"])
 }
 
+// How many of 100 loads get a figure, though they have a band that no calibration sample has.
+fn strangers_let_through(model: Model, edit rng: random.Rng) -> Int {
+  strangers = contaminated(edit rng, 1.0).map(grain => Grain { ..grain, foreign_at: 945.0 })
+  count_estimates(assess(model, strangers, edit rng))
+}
+
+test "one bad scan or mistyped result doesn't let another contaminant through" {
+  var rng = random.stream(1, 4)
+  (foreign, result) = each((0.0, 31), (10.0, 12))
+  scan = wheat.cells(Grain { protein: 12.0, foreign }.scan(edit rng))
+  model = model_of("{wheat.calibration_file(1)}X,Ashby,{result},{scan}\n") catch Refusal(refusal) {
+    expect "{refusal}".ends_with("; recheck sample X")
+    return
+  }
+
+  expect strangers_let_through(model, edit rng) == 0
+}
+
 test "one site with nearly all the samples doesn't widen the limits" {
   var rng = random.new(1)
   var file = "sample,site,protein,{wheat.cells(wheat.wavelengths)}\n"

@@ -11,6 +11,7 @@ pub data Grain {
   starch: F64 = 65.0,
   tilt: F64 = 0.0,
   foreign: F64 = 0.0,  // something that absorbs where wheat doesn't
+  foreign_at: F64 = 875.0,
 }
 
 fn band(wavelength: F64, center: F64, width: F64) -> F64 {
@@ -23,7 +24,7 @@ fn Grain.absorbance(self, at: F64) -> F64 {
     + 0.004 * @protein * (band(at, 910.0, 14.0) + band(at, 1020.0, 18.0))
     + 0.008 * @moisture * band(at, 968.0, 22.0)
     + 0.003 * @starch * (band(at, 990.0, 25.0) + 0.4 * band(at, 920.0, 20.0))
-    + 0.01 * @foreign * band(at, 875.0, 8.0)
+    + 0.01 * @foreign * band(at, @foreign_at, 8.0)
 }
 
 pub fn Grain.scan(self, edit rng: random.Rng, read_at: [F64] = wavelengths) -> List<F64> {
