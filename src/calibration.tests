@@ -236,6 +236,36 @@ test "one bad scan or mistyped result doesn't let another contaminant through" {
   expect strangers_let_through(model, edit rng) == 0
 }
 
+type Seed = u32 where it < 10
+type Foreign = Int where 0 <= it <= 50
+type LabResult = Int where 1 <= it <= 99
+type Fault = contaminated(Foreign) | mistyped(LabResult)
+type Site = Int where 0 <= it < 5
+
+test "whatever is wrong with one sample, it's named in a refusal or unfamiliar loads get no figure" (
+  seed: Seed,
+  site: Site,
+  fault: Fault,
+) {
+  var rng = random.stream(seed, 6)
+  (foreign, result) = match fault {
+    :contaminated(amount) => (F64(amount), 12)
+    :mistyped(typed) => (0.0, Int(typed))
+  }
+
+  scan = wheat.cells(Grain { protein: 12.0, foreign }.scan(edit rng))
+  model = model_of(
+    "{wheat.calibration_file(seed)}X,{wheat.sites[site]},{result},{scan}\n"
+  ) catch Refusal(refusal) {
+    expect "{refusal}".contains("; recheck sample X")
+    expect foreign > 1.0 or (result - 12).abs() > 1  // A sample that's about right is no reason.
+    return
+  }
+
+  expect strangers_let_through(model, edit rng) == 0
+  expect count_estimates(assess(model, new_grains(edit rng, 100), edit rng)) >= 75
+}
+
 test "one site with nearly all the samples doesn't widen the limits" {
   var rng = random.new(1)
   var file = "sample,site,protein,{wheat.cells(wheat.wavelengths)}\n"

@@ -5,6 +5,8 @@ import random
 
 pub const wavelengths: List<F64> = List.filled_by(51, i => 850.0 + 4.0 * F64(i))
 
+pub const sites: List<Text> = ["Ashby", "Brook", "Crewe", "Denby", "Elton"]
+
 pub data Grain {
   protein: F64,
   moisture: F64 = 13.0,
@@ -47,7 +49,7 @@ pub fn cells(numbers: [F64]) -> Text { numbers.map(number => "{number.round_to(4
 // Five sites of twelve samples, each scanned twice. `label` gives a sample's laboratory result.
 pub fn labeled_file(seed: u32, label: fn(Grain) -> F64) -> Text {
   var rng = random.new(seed), file = "sample,site,protein,{cells(wavelengths)}\n"
-  for site in ["Ashby", "Brook", "Crewe", "Denby", "Elton"] {
+  for site in sites {
     tilt = 0.002 * rng.normal()
     for number in 1..=12 {
       grain = random_grain(edit rng, tilt)
