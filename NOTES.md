@@ -39,6 +39,9 @@
 - No model is saved if its factors would explain every possible smoothed spectrum, since Q could then
   stop nothing. That takes very few wavelengths, and a narrower `--window` or a lower `--max-factors`
   avoids it. `predict` refuses such a model too. The Q limit is never below 1e-16, so that rounding error can't cross it.
+- No model is saved if wild samples make the Q limit more than ten times what it is without them. A
+  sample is wild if its held-out error is over eight times the median, with any number of factors. If
+  the others alone give no model, the fit stands.
 - A load's estimate is the mean of its scans'. They disagree if one is more than three held-out errors
   from that mean.
 - A calibration sample is named for a recheck if a scan is past a limit, or is misread by more than

@@ -51,8 +51,12 @@ nothing. `fit` then saves no model. Use a narrower `--window` or a lower `--max-
 The model learns from every sample, and **one odd sample can let milder loads of its kind through.**
 With one contaminated sample among 240, 7 of 12 simulated calibrations gave a figure to between 41 and
 97% of the loads that had a fifth as much contamination. None did without that sample. Those figures
-were within half a point. Among only 60 samples, one could also widen the Q limit a hundredfold, and
-raise the held-out error from 0.2 points to 1.1.
+were within half a point.
+
+A bad scan or a mistyped result can also make the model choose too few factors, which widens the Q
+limit for every contaminant. So if some samples are wildly misread, `fit` fits a second time without
+them. If they've widened the limit more than tenfold, it names them and saves no model. It may name a
+good sample too, which a bad one caused to be misread.
 
 So remove any bad samples that the report names, and fit again. It can miss several that are alike
 and come from different sites, since each then looks usual beside the others.

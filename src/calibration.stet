@@ -9,6 +9,10 @@ import ./spectra { Spectra }
 import ./validation { Trial }
 import ./verdict { Limits }
 
+// Wild samples may widen the Q limit this many times. A fit to the others varies a few times over
+// by chance, as it gains or loses a factor of noise.
+const most_widening = 10.0
+
 pub data Calibration {
   model: Model,
   references: References,
@@ -24,6 +28,7 @@ pub type Refusal =
   | too_few_sites
   | no_signal(suspects: List<Text>)
   | nothing_left(factors: Size)
+  | spoiled(suspects: List<Text>)
 
 Refusal is Shown {
   fn text(self) -> LogLine {
@@ -32,9 +37,13 @@ Refusal is Shown {
       :unordered => "the wavelengths must rise or fall from left to right, with no repeats"
       :too_few_sites => "holding out a site needs samples from at least two sites"
       :no_signal(suspects) => {
-        var line: LogLine = "at held-out sites, the spectra do little or no better than guessing"
-        for sample in suspects { line = "{line}; recheck sample {sample}" }
-        line
+        with_rechecks(
+          "at held-out sites, the spectra do little or no better than guessing",
+          suspects,
+        )
+      }
+      :spoiled(suspects) => {
+        with_rechecks("badly misread samples would let unfamiliar loads get a figure", suspects)
       }
       :nothing_left(factors) => {
         advice: LogLine = "try a narrower --window, or --max-factors below {factors}"
@@ -44,7 +53,33 @@ Refusal is Shown {
   }
 }
 
+fn with_rechecks(problem: LogLine, suspects: [Text]) -> LogLine {
+  var line = problem
+  for sample in suspects { line = "{line}; recheck sample {sample}" }
+  line
+}
+
+// One wild sample's error can outweigh all the others', so that too few factors are chosen. Q then
+// takes in wheat's ordinary variation, and its limit is wide enough for any contaminant. Whether
+// that has happened is found by fitting again without such samples.
 pub fn calibrate(file: Spectra, window: Window, max_factors: Int) -> Calibration {
+  // This carries the claims of `learn` through to the model that's saved.
+  claim if succeeds { identical(result, learn(file, window, max_factors)) }
+
+  fitted = learn(file, window, max_factors)
+  suspects = validation.wild(fitted.trials, fitted.errors.size - 1)
+  if suspects.is_empty() { return fitted }
+
+  // If the others give no model, there's nothing to compare with.
+  others = learn(file.without(suspects), window, max_factors) catch Refusal(_) { return fitted }
+  if fitted.model.limits.residual > most_widening * others.model.limits.residual {
+    fail Refusal.spoiled(suspects)
+  }
+
+  fitted
+}
+
+fn learn(file: Spectra, window: Window, max_factors: Int) -> Calibration {
   claim if succeeds { identical(result.model.wavelengths, file.wavelengths) }
 
   // Loads will be smoothed just as the calibration's samples were.

@@ -176,6 +176,11 @@ test "milder loads that an odd sample lets through are read as well as the repor
   var rng = random.stream(seed, 4)
   odd = Grain { protein: 12.0, foreign: each(2.0, 5.0, 10.0) }
   file = "{wheat.calibration_file(seed)}X,Ashby,12,{wheat.cells(odd.scan(edit rng))}\n"
+  if seed == 1 and odd.foreign == 10.0 {  // This one would widen the Q limit.
+    expect calibrate(spectra.parse(file), 11, 15) fails Refusal.spoiled(["X"])
+    return
+  }
+
   fitted = calibrate(spectra.parse(file), 11, 15)
   expect report.describe(fitted).contains("\n  X: spectrum ")
 
@@ -224,16 +229,13 @@ fn strangers_let_through(model: Model, edit rng: random.Rng) -> Int {
   count_estimates(assess(model, strangers, edit rng))
 }
 
-test "one bad scan or mistyped result doesn't let another contaminant through" {
+test "a bad scan or a mistyped result that would let another contaminant through gives no model" {
   var rng = random.stream(1, 4)
   (foreign, result) = each((0.0, 31), (10.0, 12))
   scan = wheat.cells(Grain { protein: 12.0, foreign }.scan(edit rng))
-  model = model_of("{wheat.calibration_file(1)}X,Ashby,{result},{scan}\n") catch Refusal(refusal) {
-    expect "{refusal}".ends_with("; recheck sample X")
-    return
-  }
-
-  expect strangers_let_through(model, edit rng) == 0
+  file = "{wheat.calibration_file(1)}X,Ashby,{result},{scan}\n"
+  expect strangers_let_through(learn(spectra.parse(file), 11, 20).model, edit rng) > 50
+  expect model_of(file) fails Refusal.spoiled(["X"])
 }
 
 type Seed = u32 where it < 10
@@ -350,6 +352,8 @@ test "results that are all the same give no model" {
 test "a refusal says what to mend" {
   expect "{Refusal.too_few_sites}" == "holding out a site needs samples from at least two sites"
   expect "{Refusal.no_signal(["X", "Y"])}".ends_with("; recheck sample X; recheck sample Y")
+  expect "{Refusal.spoiled(["X"])}"
+    == "badly misread samples would let unfamiliar loads get a figure; recheck sample X"
   expect "{Refusal.nothing_left(2)}".ends_with("try a narrower --window, or --max-factors below 2")
 }
 

@@ -17,6 +17,10 @@ pub data Scan {
 pub type Spectra { pub readonly wavelengths: List<F64>, pub readonly scans: List<Scan> }
   claim every scan in @scans { scan.absorbances.size == @wavelengths.size }
 
+pub fn Spectra.without(self, samples: [Text]) -> Spectra {
+  Spectra { wavelengths: @wavelengths, scans: @scans.filter(scan => not samples.has(scan.sample)) }
+}
+
 pub data BadFile { line: Int, problem: Problem }
 
 pub type Problem =

@@ -12,6 +12,9 @@ const close_enough = 1.05
 // An error that's this many times the typical one suggests a bad scan or a mistyped result.
 const suspicious = 3.0
 
+// An error that's this many times the median sample's is over five standard deviations.
+const wild_error = 8.0
+
 // Each site is read by a different fit, so held-out residuals vary more than one model's do. A
 // sample has to be this many times past their limit to stand out.
 const far_past = 10.0
@@ -122,6 +125,21 @@ pub fn bias(trials: [Trial], factors: Size) -> F64 {
 pub fn misread(trials: [Trial], factors: Size) -> List<Trial> {
   limit = suspicious * typical_error(trials, factors)
   trials.filter(trial => trial.errors(factors).any(error => error.abs() > limit))
+}
+
+// The samples that were read far worse than the others, with any number of factors up to `most`.
+// The median sets the scale, since such samples make up most of the typical error.
+pub fn wild(trials: [Trial], most: Size) -> List<Text> {
+  var samples = Set<Text>()
+  for factors in 0..=most {
+    misses = trials.map(trial => trial.errors(factors).map(error => error.abs()))
+    limit = wild_error * verdict.median(misses)
+    for i, trial in trials {
+      if mean(misses[i]) > limit { samples.add(trial.sample) }
+    }
+  }
+
+  samples.keys()
 }
 
 // The samples with a feature that no other site has. The final model may have learned to explain

@@ -49,6 +49,14 @@ test "a sample is misread if one scan is off by more than three typical errors" 
   expect misread(others + [worse], 0) == [worse]
 }
 
+test "a sample is wild if it's off by more than eight times the median, even beside others" {
+  side = each(-1.0, 1.0)
+  others = List.filled(5, trial(10.0, [10.25])) + [trial(12.0, [12.0 + side * 2.0])]
+  first = Trial { ..trial(12.0, [12.0 + side * 2.01]), sample: "X" }
+  second = Trial { ..trial(31.0, [12.0]), sample: "Y" }
+  expect wild(others + [first, second], 0) == ["X", "Y"]
+}
+
 fn with_residuals(residuals: [F64]) -> Trial {
   scans =
     residuals.map(residual => List.filled(1, Reading { protein: 12.0, distance: 0.0, residual }))

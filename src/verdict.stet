@@ -69,7 +69,7 @@ fn upper_limit(sums_of_squares: [Row]) -> F64 {
 data Vote { number: F64, weight: F64 }
 
 // Takes a row for each sample. A sample's scans share one vote, however many there are.
-fn median(samples: [Row]) -> F64 {
+pub fn median(samples: [Row]) -> F64 {
   votes = samples
     .flat_map(scans => scans.map(number => Vote { number, weight: 1.0 / F64(scans.size) }))
     .sorted_by(vote => vote.number)
