@@ -32,14 +32,18 @@ claim never uses files except [files.read, io.save]
 claim never uses io.save except [fit]
 
 fn fit(input: cli.File, options: FitOptions) {
-  // Only a finished model is saved, and never over the spectra.
+  // It's saved where it was asked to be, and never over the spectra.
+  claim before io.save(path, _) {
+    path == options.out.path() and io.is_same_file(input.path(), path) returned false
+  }
+
+  // Only a finished model is saved.
   claim before io.save(_, saved) {
-    io.is_same_file returned false
-      and any calibration.calibrate(_, window, max_factors) returned fitted {
-        window == options.window
-          and max_factors == options.max_factors
-          and saved == fitted.model.encode().bytes
-      }
+    any calibration.calibrate(_, window, max_factors) returned fitted {
+      window == options.window
+        and max_factors == options.max_factors
+        and saved == fitted.model.encode().bytes
+    }
   }
 
   if io.is_same_file(input.path(), options.out.path()) {
@@ -62,6 +66,7 @@ fn fit(input: cli.File, options: FitOptions) {
 fn predict(model_file: cli.File, input: cli.FileOrDash) {
   // A refused file gets no answers at all.
   claim before io.write_stdout(_) { model.Model.assess returned _ }
+  claim if fails Refused(_) { io.printed() is some(output) and output.is_empty() }
 
   // Whichever version saved it, a model is only used if its Q can object to something.
   claim before model.Model.assess(used, _) { used.leaves_a_residual() }
