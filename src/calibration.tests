@@ -137,7 +137,7 @@ fn Calibration.numbers(self) -> List<F64> {
 
 fn Calibration.recheck_names(self) -> Set<Text> {
   lines = report.describe(self).lines().filter(line => line.starts_with("  ") and line.has(':'))
-  Set.of(lines.map(line => "{line.cut(':').0}"))
+  Set.of(lines.map(line => "{line.cut(':').0.trim()}"))
 }
 
 test "how often a sample's scans are listed changes no limit and no recheck" (repeats: Repeats) {
@@ -278,6 +278,34 @@ test "one site with nearly all the samples doesn't widen the limits" {
 
   odd = Grain { protein: 12.0, foreign: 1.0 }
   expect count_estimates(assess(model_of(file), List.filled(50, odd), edit rng)) == 0
+}
+
+// README.md warns of this, so change both together.
+test "too few factors let another contaminant through, and the held-out error shows it" {
+  var rng = random.new(1)
+  file = wheat.calibration_file(1)
+  expect strangers_let_through(model_of(file), edit rng) == 0
+
+  // With only A1 and A2 outside the largest site, just one factor can be tried.
+  var lopsided = file.replace("A1,Ashby", "A1,Small").replace("A2,Ashby", "A2,Small")
+  for site in wheat.sites { lopsided = lopsided.replace(site, "Large") }
+
+  for fitted in [
+    calibrate(spectra.parse(file), 11, 1),
+    calibrate(spectra.parse(lopsided), 11, 15),
+  ] {
+    expect fitted.factors() == 1 and fitted.errors[1] > 1.0
+    expect strangers_let_through(fitted.model, edit rng) > 50
+  }
+}
+
+// README.md warns of this too.
+test "a mistyped result that's kept widens the protein range and the limit on repeat scans" {
+  var rng = random.new(1)
+  scan = wheat.cells(Grain { protein: 12.0 }.scan(edit rng))
+  fitted = calibrate(spectra.parse("{wheat.calibration_file(1)}X,Ashby,21,{scan}\n"), 11, 15)
+  expect fitted.recheck_names().has("X") and fitted.model.limits.highest_protein == 21.0
+  expect verdict_on_two_scans(fitted.model, [10.0, 14.0]) is :estimate(_)
 }
 
 // A window of 11 leaves only two numbers of each spectrum, and a window of 5 leaves ten.

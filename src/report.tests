@@ -14,6 +14,15 @@ test "the report names an odd spectrum and a mistyped result" {
   expect lines.last() == "If it's a bad scan or contaminated grain, remove it and fit again."
 }
 
+test "a mistyped result alone brings no warning of odd spectra" {
+  file = wheat.calibration_file(1)
+  first = file.lines()[1].split(',').list()[2]
+  mistyped = spectra.parse(file.replace("A1,Ashby,{first},", "A1,Ashby,17,"))
+  report = describe(calibration.calibrate(mistyped, 11, 15))
+  expect report.contains("\n  A1: the laboratory says 17.00")
+    and not report.contains("odd spectrum")
+}
+
 // The samples that the report names, once these scans are added to an ordinary calibration.
 fn rechecks_with(protein: F64, scans: [Grain]) -> List<Text> {
   var rng = random.new(1), file = wheat.calibration_file(1)
