@@ -4,7 +4,16 @@
 - **Should odd calibration samples be dropped?** They're named in the report, with a warning, and kept,
   since only a person can tell a bad scan from rare wheat. But a kept sample is part of the calibration
   set that rule 3 compares with, so it lets milder loads of its kind get a figure (README.md has the
-  numbers). Dropping it, or refusing the fit, would stop that.
+  numbers). A mistyped result also widens the protein range and the limit on repeat scans. The fit is
+  refused only if the Q limit has grown tenfold. Dropping such samples, or always refusing, would stop
+  the rest.
+- **How poor may a model be and still be saved?** It only has to beat guessing by 5%. One with too few
+  factors is saved, though its Q limit stops little. Results that had nothing to do with the spectra
+  gave a model by luck in 8 of 200 simulations of 60 samples, and in 44 of 200 of 20. A largest error
+  and a fewest samples, set by the cooperative, would stop most of both.
+- **Should a column that `predict` doesn't use be able to refuse a file of loads?** A `protein` of
+  `pending`, or a site spelled both `North` and `north`, stops every truck in the file. Ignoring those
+  columns would avoid that, but the site also shows up two loads that have one ticket number.
 - **What is a sample that's listed at two sites?** Holding out either site would split its scans, and
   it may just as well be two loads with one ticket number. The file is refused.
 - **How unlike is "too unlike"?** The spec gives no figure. The limits are three robust
@@ -15,7 +24,8 @@
 1. Repeat scans of one sample are never split between training and testing.
 2. The number of factors is chosen by holding out whole sites: a site is never tested by a fit that
    has learned from it.
-3. A spectrum too unlike the calibration set gets no protein figure.
+3. A spectrum too unlike the calibration set gets no protein figure. Each sample counts once in that
+   set, however often it was scanned.
 4. Spectra whose wavelength list differs from the model's are refused outright.
 5. Every load gets one answer, an estimate or a laboratory request, and no other load affects it.
 6. A saved model gives the same answers as the one that was fitted, and a failed fit never damages it.

@@ -46,6 +46,11 @@ model's, in the same order.
 With very few wavelengths, the factors may use up all that smoothing leaves, so that Q could stop
 nothing. `fit` then saves no model. Use a narrower `--window` or a lower `--max-factors`.
 
+**Too few factors let unfamiliar loads through,** since Q then takes in wheat's ordinary variation. With
+one factor where three were needed, most contaminated loads got a figure, and figures were up to 3.5
+points off. A low `--max-factors` can cause that, and so can having only a few samples outside the
+largest site. The sign is a large held-out error, which was over a point in those runs.
+
 ### Odd calibration samples
 
 The model learns from every sample, and **one odd sample can let milder loads of its kind through.**
@@ -57,6 +62,9 @@ A bad scan or a mistyped result can also make the model choose too few factors, 
 limit for every contaminant. So if some samples are wildly misread, `fit` fits a second time without
 them. If they've widened the limit more than tenfold, it names them and saves no model. It may name a
 good sample too, which a bad one caused to be misread.
+
+A mistyped result that's kept still widens the protein range and the limit on repeat scans. With one 12
+typed as 21, two scans that were four points apart got a figure.
 
 So remove any bad samples that the report names, and fit again. It can miss several that are alike
 and come from different sites, since each then looks usual beside the others.
@@ -71,9 +79,11 @@ Proved of `fit`:
   than `--max-factors`. Its limit on repeat scans is three times that same error.
 - The model keeps the wavelengths and the window that it was calibrated with.
 - The only thing that's ever saved is a finished model, and its JSON reads back as exactly that model.
+  It's saved to `--out`, and only after a check that this isn't the file of spectra.
 
 Proved of `predict`:
-- Loads whose wavelength list differs from the model's are refused, and no answer is printed.
+- Loads whose wavelength list differs from the model's are refused, and nothing is printed on standard
+  output for a refused file.
 - In a file that's accepted, every load gets exactly one answer, from its own rows alone.
 - A load gets no figure if any of its scans is past the model's T² or Q limit, gave no reading, or is
   further from their mean than the model allows. A laboratory request has an empty protein cell.
@@ -84,18 +94,21 @@ The proofs start from the rows that were read, and end at each answer's cells. T
 a formula is right, or that a good file is accepted.
 
 Only tested:
-- The arithmetic: scatter correction, smoothing, the regression, the held-out error, T² and Q, and
-  learning their limits. It's compared with published weights and with two other algorithms.
-- That the saved regression and its limits are learned from all the samples.
+- The arithmetic: scatter correction, smoothing, the regression, means, the held-out error, T² and Q,
+  and learning their limits. It's compared with published weights and with two other algorithms.
+- That the saved regression and its limits are learned from all the samples, and count each one once.
 - That those limits stop contaminated grain and pass ordinary loads, and what an odd calibration sample
   does to them.
-- That a fit is refused if it leaves Q nothing to measure.
+- That a fit is refused if wild samples have widened its Q limit.
+- Telling whether a model leaves Q anything to measure.
 - The report, and which samples it names.
 - Reading the CSV, refusing two spellings of a name, and writing the answers' cells as rows.
 - That the commands hand the named files' contents to the proved code.
 - That a failed or interrupted `fit` leaves a whole model, the old or the new.
 
-A model file's sizes and limits are checked each time it's loaded.
+A model file's sizes are checked each time it's loaded, and so is each limit's range. That it leaves Q
+something to measure is checked on every fit and every load, and it's proved that neither skips the check.
 
 All test and example spectra are simulated, so the accuracy on real wheat is unmeasured. On four
-cores, 50,000 scans of 1,050 wavelengths from 60 sites took a minute and 2.8 GB to fit.
+cores, 50,000 scans of 1,050 wavelengths from 60 sites took up to a minute and 2.8 GB to fit. A wild
+sample nearly doubles the time, and takes the memory to 4.2 GB.
