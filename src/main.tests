@@ -4,8 +4,15 @@ import ./wheat { Grain }
 
 const known: Text = wheat.calibration_file(1)
 
+// Three sites of seven samples, at 21 wavelengths.
+const small: [u8] = embed "../test/data/small.csv"
+
 fn with_tool(scene: fn()) {
-  files: [(Str, [u8])] = [("known.csv", known), ("old.json", "an earlier model")]
+  files: [(Str, [u8])] = [
+    ("known.csv", known),
+    ("small.csv", small),
+    ("old.json", "an earlier model"),
+  ]
   scenarios.run(main, autostart: false, files: files, scene)
 }
 
@@ -69,6 +76,28 @@ test "a refused calibration leaves the earlier model alone" with scenarios {
     expect run_command("fit known.csv -o old.json --window 53")
       == refused("known.csv: there are fewer wavelengths than the smoothing window needs")
     expect read_file("old.json") == "an earlier model"
+  })
+}
+
+const too_poor = "points of protein, which is above the --max-error of"
+
+test "a model whose held-out error is above 0.4 isn't saved" with scenarios {
+  (file, factors, error) =
+    each(("known.csv", 1, "1.156"), ("known.csv", 2, "0.470"), ("small.csv", 1, "0.860"))
+
+  with_tool(() => {
+    expect run_command("fit {file} -o old.json --max-factors {factors}")
+      == refused("{file}: the error at held-out sites is {error} {too_poor} 0.4")
+    expect read_file("old.json") == "an earlier model"
+  })
+}
+
+test "a mistyped result that leaves a poor model is named" with scenarios {
+  with_tool(() => {
+    write_file("typo.csv", small.replace("S3,South,13.0,", "S3,South,15.0,"))
+    expect run_command("fit typo.csv -o model.json --max-factors 6")
+      == refused("typo.csv: the error at held-out sites is 0.523 {too_poor} 0.4; recheck sample S3")
+    expect read_file("model.json") is none
   })
 }
 
