@@ -17,12 +17,14 @@ data FitOptions {
   out: cli.File,                 // where to save the model
   window: Window = 11,           // how many wavelengths to smooth over
   max_factors: MaxFactors = 15,  // the most factors to try
+  max_error: MaxError = 0.4,     // the largest held-out error to accept, in points of protein
 }
 
 type MaxFactors = Int where it >= 1
+type MaxError = F64 where 0.0 < it < F64.infinity(), "must be a finite number above 0"
 
 Command is cli.Cli
-FitOptions is cli.Cli { out as "-o --out MODEL" }
+FitOptions is cli.Cli { out as "-o --out MODEL", max_error as "--max-error POINTS" }
 
 // A file was read, but what it holds can't be used.
 data Refused { message: LogLine }
@@ -37,12 +39,13 @@ fn fit(input: cli.File, options: FitOptions) {
     path == options.out.path() and io.is_same_file(input.path(), path) returned false
   }
 
-  // Only a finished model is saved.
+  // Only a finished model is saved, and only if its held-out error is within the limit.
   claim before io.save(_, saved) {
     any calibration.calibrate(_, window, max_factors) returned fitted {
       window == options.window
         and max_factors == options.max_factors
         and saved == fitted.model.encode().bytes
+        and fitted.errors[fitted.factors()] <= options.max_error
     }
   }
 

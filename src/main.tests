@@ -101,6 +101,15 @@ test "a mistyped result that leaves a poor model is named" with scenarios {
   })
 }
 
+test "the limit is a finite number above 0" with scenarios {
+  limit = each("0", "-0", "-1", "nan", "inf", "Infinity", "1e999", "1e-999", "0,4", "x", "")
+  with_tool(() => {
+    result = run_command("fit small.csv -o m --max-error={limit}")
+    expect result.exit_code == 2 and result.stdout == "" and result.stderr.contains("--max-error")
+    expect read_file("m") is none
+  })
+}
+
 test "a bad command line or a missing file exits with 2" with scenarios {
   with_tool(() => {
     for options in [
