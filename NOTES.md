@@ -1,24 +1,9 @@
 # Notes
 
 ## Open questions
-- **Should odd calibration samples be dropped?** They're named in the report, with a warning, and kept,
-  since only a person can tell a bad scan from rare wheat. But a kept sample is part of the calibration
-  set that rule 3 compares with, so it lets milder loads of its kind get a figure (README.md has the
-  numbers). A mistyped result also widens the protein range and the limit on repeat scans. The fit is
-  refused only if the Q limit has grown tenfold. Dropping such samples, or always refusing, would stop
-  the rest.
-- **How poor may a model be and still be saved?** It only has to beat guessing by 5%. One with too few
-  factors is saved, though its Q limit stops little. Results that had nothing to do with the spectra
-  gave a model by luck in 8 of 200 simulations of 60 samples, and in 44 of 200 of 20. A largest error
-  and a fewest samples, set by the cooperative, would stop most of both.
 - **Should a column that `predict` doesn't use be able to refuse a file of loads?** A `protein` of
   `pending`, or a site spelled both `North` and `north`, stops every truck in the file. Ignoring those
   columns would avoid that, but the site also shows up two loads that have one ticket number.
-- **What is a sample that's listed at two sites?** Holding out either site would split its scans, and
-  it may just as well be two loads with one ticket number. The file is refused.
-- **How unlike is "too unlike"?** The spec gives no figure. The limits are three robust
-  standard deviations above the calibration's own scans. With 60 simulated samples, that and the
-  protein range send about one ordinary load in twenty to the laboratory.
 
 ## Rules that must always hold
 1. Repeat scans of one sample are never split between training and testing.
@@ -29,6 +14,7 @@
 4. Spectra whose wavelength list differs from the model's are refused outright.
 5. Every load gets one answer, an estimate or a laboratory request, and no other load affects it.
 6. A saved model gives the same answers as the one that was fitted, and a failed fit never damages it.
+7. No model is saved whose error at held-out sites is above `--max-error`.
 
 ## Other rules
 - One bad row refuses the whole file, and the message gives its line. So does a column that isn't
@@ -37,6 +23,7 @@
   characters or in the kind or number of spaces between their words are refused, and so is a name with
   a control character. A name with nothing visible in it is blank. Any other difference makes two names,
   even `A1` and `A 1`, or a hyphen and a dash.
+- A sample that's listed at two sites refuses the file.
 - Every calibration row needs a site, a protein result and a spectrum that isn't flat. Repeat scans
   must give the same result.
 - A `protein` cell is above 0 and below 100. In a file of loads it may be blank, and it isn't used.
@@ -52,9 +39,13 @@
 - No model is saved if wild samples make the Q limit more than ten times what it is without them. A
   sample is wild if its held-out error is over eight times the median, with any number of factors. If
   the others alone give no model, the fit stands.
+- `--max-error` is a finite number above 0. The chosen factors' unrounded error is compared with it after
+  every other reason to refuse, and an equal error passes. It has no say in choosing the factors, or in
+  the second fit without wild samples. `predict` doesn't apply it, and there's no fewest number of samples.
 - A load's estimate is the mean of its scans'. They disagree if one is more than three held-out errors
   from that mean.
 - A calibration sample is named for a recheck if a scan is past a limit, or is misread by more than
-  three held-out errors, or has a held-out Q that's ten times the limit of all the held-out scans.
+  three held-out errors, or has a held-out Q that's ten times the limit of all the held-out scans. It's
+  never dropped.
 - `fit` replaces an earlier model, but won't write over its own input.
 - A sample name that a spreadsheet would run as a formula is printed with `'` before it.

@@ -8,7 +8,9 @@ each new load an estimate, or asks for a laboratory test.
     tmp/protein predict tmp/model.json examples/loads.csv
 
 `fit` prints its error at held-out sites, by the number of factors and by site, and names any samples
-to recheck. Read that before you pay by the model. `predict` prints:
+to recheck. Read that before you pay by the model. If the error is above `--max-error` (0.4 points of
+protein by default), it saves nothing, and gives just the error and any misread samples.
+`predict` prints:
 
     sample,scans,result,protein,reason
     truck-1,1,estimate,11.03,
@@ -49,7 +51,10 @@ nothing. `fit` then saves no model. Use a narrower `--window` or a lower `--max-
 **Too few factors let unfamiliar loads through,** since Q then takes in wheat's ordinary variation. With
 one factor where three were needed, most contaminated loads got a figure, and figures were up to 3.5
 points off. A low `--max-factors` can cause that, and so can having only a few samples outside the
-largest site. The sign is a large held-out error, which was over a point in those runs.
+largest site. The held-out error was over a point in those runs, so `--max-error` refuses them.
+
+**That limit is only a floor on quality.** A very small calibration, or one that's short of factors, can
+meet it and still let unfamiliar loads through.
 
 ### Odd calibration samples
 
@@ -64,7 +69,8 @@ them. If they've widened the limit more than tenfold, it names them and saves no
 good sample too, which a bad one caused to be misread.
 
 A mistyped result that's kept still widens the protein range and the limit on repeat scans. With one 12
-typed as 21, two scans that were four points apart got a figure.
+typed as 21, two scans that were four points apart got a figure. That model's error of 1.18 is above the
+default limit, but a milder slip, or one among more samples, can stay under it.
 
 So remove any bad samples that the report names, and fit again. It can miss several that are alike
 and come from different sites, since each then looks usual beside the others.
@@ -77,6 +83,7 @@ Proved of `fit`:
   site is on both sides.
 - The model has the fewest factors whose held-out error is within 5% of the best one tried, and no more
   than `--max-factors`. Its limit on repeat scans is three times that same error.
+- No model is saved if that error is above `--max-error`. That an equal error passes is only tested.
 - The model keeps the wavelengths and the window that it was calibrated with.
 - The only thing that's ever saved is a finished model, and its JSON reads back as exactly that model.
   It's saved to `--out`, and only after a check that this isn't the file of spectra.
@@ -101,7 +108,7 @@ Only tested:
   does to them.
 - That a fit is refused if wild samples have widened its Q limit.
 - Telling whether a model leaves Q anything to measure.
-- The report, and which samples it names.
+- The report, and which samples it or a refusal names.
 - Reading the CSV, refusing two spellings of a name, and writing the answers' cells as rows.
 - That the commands hand the named files' contents to the proved code.
 - That a failed or interrupted `fit` leaves a whole model, the old or the new.

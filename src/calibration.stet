@@ -22,6 +22,16 @@ pub data Calibration {
 
 pub fn Calibration.factors(self) -> Size { @model.regression.factors.size }
 
+// Refuses a model that's too poor to pay by.
+pub fn Calibration.check_error(self, limit: F64) {
+  claim succeeds == (@errors[@factors()] <= limit)
+
+  error = @errors[@factors()]
+  if error <= limit { return }
+  suspects = validation.misread(@trials, @factors()).map(trial => trial.sample)
+  fail Refusal.too_poor(error, limit, suspects)
+}
+
 pub type Refusal =
   | too_few_wavelengths
   | unordered
@@ -29,6 +39,7 @@ pub type Refusal =
   | no_signal(suspects: List<Text>)
   | nothing_left(factors: Size)
   | spoiled(suspects: List<Text>)
+  | too_poor(error: F64, limit: F64, suspects: List<Text>)
 
 Refusal is Shown {
   fn text(self) -> LogLine {
@@ -44,6 +55,10 @@ Refusal is Shown {
       }
       :spoiled(suspects) => {
         with_rechecks("badly misread samples would let unfamiliar loads get a figure", suspects)
+      }
+      :too_poor(error, limit, suspects) => {
+        found: LogLine = "the error at held-out sites is {error.to_fixed(3)} points of protein"
+        with_rechecks("{found}, which is above the --max-error of {limit}", suspects)
       }
       :nothing_left(factors) => {
         advice: LogLine = "try a narrower --window, or --max-factors below {factors}"

@@ -300,12 +300,34 @@ test "too few factors let another contaminant through, and the held-out error sh
 }
 
 // README.md warns of this too.
+test "a very small calibration can meet the error limit and still let another contaminant through" {
+  var rng = random.new(5)
+  fitted = calibrate(spectra.parse(single_scans(5, wheat.wavelengths, edit rng)), 11, 15)
+  fitted.check_error(0.4)
+  expect strangers_let_through(fitted.model, edit rng) > 0
+}
+
+// And of this. Where the results lie close together, even a poor reading of them is near.
+test "so can one that's short of factors" {
+  var rng = random.new(1), file = "sample,site,protein,{wheat.cells(wheat.wavelengths)}\n"
+  for i, usual in new_grains(edit rng, 60) {
+    grain = Grain { ..usual, protein: 11.2 + 1.6 * rng.float() }
+    file.add("{i},{i % 5},{grain.protein},{wheat.cells(grain.scan(edit rng))}\n")
+  }
+
+  fitted = calibrate(spectra.parse(file), 11, 2)
+  fitted.check_error(0.4)
+  expect strangers_let_through(fitted.model, edit rng) > 0
+}
+
+// And of this.
 test "a mistyped result that's kept widens the protein range and the limit on repeat scans" {
   var rng = random.new(1)
   scan = wheat.cells(Grain { protein: 12.0 }.scan(edit rng))
   fitted = calibrate(spectra.parse("{wheat.calibration_file(1)}X,Ashby,21,{scan}\n"), 11, 15)
   expect fitted.recheck_names().has("X") and fitted.model.limits.highest_protein == 21.0
   expect verdict_on_two_scans(fitted.model, [10.0, 14.0]) is :estimate(_)
+  expect fitted.check_error(0.4) fails Refusal.too_poor(_, _, ["X"])
 }
 
 // A window of 11 leaves only two numbers of each spectrum, and a window of 5 leaves ten.

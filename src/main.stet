@@ -54,11 +54,11 @@ fn fit(input: cli.File, options: FitOptions) {
   }
 
   contents = io.read(input.path())
-  fitted = calibration.calibrate(
-    spectra.parse(contents),
-    options.window,
-    options.max_factors,
-  ) catch e {
+  fitted = {
+    found = calibration.calibrate(spectra.parse(contents), options.window, options.max_factors)
+    found.check_error(options.max_error)
+    found
+  } catch e {
     fail Refused { message: "{input}: {e}" }
   }
 

@@ -55,7 +55,8 @@ test "fit saves the model and reports on it" with scenarios {
 
 test "the options reach the model" with scenarios {
   with_tool(() => {
-    expect run_command("fit known.csv -o model.json --window 7 --max-factors 2").exit_code == 0
+    options = "--window 7 --max-factors 2 --max-error 1"
+    expect run_command("fit known.csv -o model.json {options}").exit_code == 0
     saved = model.decode(read_file("model.json") else panic("no model was saved"))
     expect saved.window == 7 and saved.regression.factors.size == 2
   })
@@ -82,12 +83,15 @@ test "a refused calibration leaves the earlier model alone" with scenarios {
 const too_poor = "points of protein, which is above the --max-error of"
 
 test "a model whose held-out error is above 0.4 isn't saved" with scenarios {
-  (file, factors, error) =
-    each(("known.csv", 1, "1.156"), ("known.csv", 2, "0.470"), ("small.csv", 1, "0.860"))
+  (file, factors, error, rechecks) = each(
+    ("known.csv", 1, "1.156", "; recheck sample C6"),
+    ("known.csv", 2, "0.470", "; recheck sample E7"),
+    ("small.csv", 1, "0.860", ""),
+  )
 
   with_tool(() => {
     expect run_command("fit {file} -o old.json --max-factors {factors}")
-      == refused("{file}: the error at held-out sites is {error} {too_poor} 0.4")
+      == refused("{file}: the error at held-out sites is {error} {too_poor} 0.4{rechecks}")
     expect read_file("old.json") == "an earlier model"
   })
 }
@@ -98,6 +102,101 @@ test "a mistyped result that leaves a poor model is named" with scenarios {
     expect run_command("fit typo.csv -o model.json --max-factors 6")
       == refused("typo.csv: the error at held-out sites is 0.523 {too_poor} 0.4; recheck sample S3")
     expect read_file("model.json") is none
+  })
+}
+
+const one_factor_report = """
+  Samples: 21 from 3 sites, in 21 scans of 21 wavelengths
+  Protein: 9.70 to 14.10%
+  Factors: 1
+  Error at held-out sites: 0.860 points of protein
+
+  factors  error
+        0  1.256
+        1  0.860  chosen
+
+  site   samples  error    bias
+  North        7  0.919  -0.263
+  South        7  0.630   0.278
+  East         7  0.990   0.115
+
+  """
+
+test "a higher limit accepts a poorer model" with scenarios {
+  with_tool(() => {
+    expect run_command("fit small.csv -o m --max-factors 1 --max-error 2")
+      == CommandResult { stdout: one_factor_report }
+  })
+}
+
+const small_report = """
+  Samples: 21 from 3 sites, in 21 scans of 21 wavelengths
+  Protein: 9.70 to 14.10%
+  Factors: 4
+  Error at held-out sites: 0.203 points of protein
+
+  factors  error
+        0  1.256
+        1  0.860
+        2  0.538
+        3  0.343
+        4  0.203  chosen
+        5  0.240
+        6  0.250
+
+  site   samples  error    bias
+  North        7  0.235   0.143
+  South        7  0.244  -0.222
+  East         7  0.091  -0.004
+
+  """
+
+test "an error equal to the limit passes, and the limit doesn't change the model" with scenarios {
+  fitted = calibration.calibrate(spectra.parse(small), 11, 6)
+  error = fitted.errors[4]
+  just_below = F64.from_bits(error.bits() - 1)
+  with_tool(() => {
+    expect run_command("fit small.csv -o m --max-factors 6 --max-error {just_below}")
+      == refused("small.csv: the error at held-out sites is 0.203 {too_poor} {just_below}")
+
+    for option in ["", "--max-error {error}", "--max-error 1e300"] {
+      expect run_command("fit small.csv -o m --max-factors 6 {option}")
+        == CommandResult { stdout: small_report }
+      expect read_file("m") == fitted.model.encode()
+    }
+  })
+}
+
+test "the other refusals come before the limit" with scenarios {
+  var rng = random.stream(1, 4)
+  (foreign, result, reason) = each(
+    (0.0, 31, "badly misread samples would let unfamiliar loads get a figure"),
+    (50.0, 12, "at held-out sites, the spectra do little or no better than guessing"),
+  )
+
+  scan = wheat.cells(Grain { protein: 12.0, foreign }.scan(edit rng))
+  with_tool(() => {
+    write_file("bad.csv", "{known}X,Ashby,{result},{scan}\n")
+    expect run_command("fit bad.csv -o m --max-error 0.001")
+      == refused("bad.csv: {reason}; recheck sample X")
+  })
+}
+
+test "a refusal for the error names every misread sample, however many" with scenarios {
+  var rng = random.new(1), file = "sample,site,protein,{wheat.cells(wheat.wavelengths)}\n"
+  var rechecks = ""
+  for i in 0..4000 {
+    grain = wheat.random_grain(edit rng, 0.0)
+    slip = if i % 20 == 0 { 3.0 } else { 0.0 }
+    file.add("S{i},{i % 3},{grain.protein + slip},{wheat.cells(grain.scan(edit rng))}\n")
+    if slip > 0.0 { rechecks.add("; recheck sample S{i}") }
+  }
+
+  with_tool(() => {
+    write_file("typos.csv", file)
+    message = run_command("fit typos.csv -o m --max-factors 3").stderr
+    named = message.cut_text("{too_poor} 0.4").1 else panic("it wasn't refused for its error")
+    expect named.trim().split(';').list().sorted() == rechecks.split(';').list().sorted()
   })
 }
 
