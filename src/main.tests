@@ -299,6 +299,70 @@ test "a truck gets a figure just if its scans are of one clean wheat" (arrivals:
   })
 }
 
+// One scan of t1, two of t2 and one of t3, whose sites and proteins are blank.
+const small_loads: [u8] = embed "../test/data/small_loads.csv"
+
+const small_answers = """
+  sample,scans,result,protein,reason
+  t1,1,estimate,11.60,
+  t2,2,estimate,13.42,
+  t3,1,laboratory,,spectrum has features that the calibration lacks
+
+  """
+
+// Runs `predict` on those scans, with the first three cells of each row replaced by its label.
+fn predict_labeled(labels: [Text]) -> CommandResult {
+  lines = small_loads.utf8_lossy().lines().map(line => "{line}")
+  var file = "{lines[0]}\n"
+  for i, label in labels {
+    file.add("{label},{lines[i + 1].cut_text(",,,").1 else panic("a row")}\n")
+  }
+
+  write_file("small.json", calibration.calibrate(spectra.parse(small), 11, 6).model.encode())
+  run_command("predict small.json -", input: file)
+}
+
+test "a note for a protein, or a site in other capitals, stops no truck" with scenarios {
+  with_tool(() => {
+    answered = CommandResult { stdout: small_answers }
+    expect predict_labeled(["t1,,", "t2,,", "t2,,", "t3,,"]) == answered
+    expect predict_labeled(["t1,,pending", "t2,,", "t2,,", "t3,,"]) == answered
+    expect predict_labeled(["t1,North,", "t2,north,", "t2,north,", "t3,,"]) == answered
+    expect predict_labeled(["t1,North,pending", "t2,north,0", "t2,NORTH,n/a", "t3,South,"])
+      == answered
+  })
+}
+
+test "a load at two sites, or any other bad row, still refuses the file" with scenarios {
+  (label, reason) = each(
+    ("t2,South,", "sample t2 has another site on an earlier line"),
+    ("t2,,", "sample t2 has another site on an earlier line"),
+    ("T2,North,", `"T2" was spelled t2 on an earlier line`),
+    (",North,", "the sample has no name"),
+    ("t2,No\trth,", "has a control character"),
+    ("t2,North,12,5", "cells"),
+  )
+
+  with_tool(() => {
+    result = predict_labeled(["t1,North,", "t2,North,", label])
+    expect result.exit_code == 1 and result.stdout == ""
+    expect result.stderr.contains("line 4: ") and result.stderr.contains(reason)
+  })
+}
+
+test "fit still refuses a note for a protein, and a site in other capitals" with scenarios {
+  (row, reason) = each(
+    ("N2,North,pending,", "protein must be a percentage above 0 and below 100, and is pending"),
+    ("N2,north,11.2,", `"north" was spelled North on an earlier line`),
+  )
+
+  with_tool(() => {
+    write_file("bad.csv", small.replace("N2,North,11.2,", row))
+    result = run_command("fit bad.csv -o m")
+    expect result.exit_code == 1 and result.stderr.contains(reason)
+  })
+}
+
 test "predict answers for no load if the wavelengths differ" with scenarios {
   with_model(() => {
     write_file("shifted.csv", loads().replace("sample,850,854,", "sample,850,854.5,"))
