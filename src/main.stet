@@ -74,7 +74,12 @@ fn predict(model_file: cli.File, input: cli.FileOrDash) {
   // Whichever version saved it, a model is only used if its Q can object to something.
   claim before model.Model.assess(used, _) { used.leaves_a_residual() }
 
-  // An accepted one gets its answers, and nothing else is printed.
+  // Whatever a load's protein cell says, it never reaches the code that answers.
+  claim before model.Model.assess(_, loads) {
+    every scan in loads.scans { scan.protein is none }
+  }
+
+  // An accepted file gets its answers, and nothing else is printed.
   claim if succeeds {
     any model.Model.assess(_, _) returned answers {
       io.printed() == report.answers_csv(answers).bytes

@@ -1,4 +1,5 @@
 import random
+import unicode
 import server/scenarios { CommandResult, check_all_or_nothing, read_file, run_command, write_file }
 import ./wheat { Grain }
 
@@ -330,6 +331,40 @@ test "a note for a protein, or a site in other capitals, stops no truck" with sc
     expect predict_labeled(["t1,North,", "t2,north,", "t2,north,", "t3,,"]) == answered
     expect predict_labeled(["t1,North,pending", "t2,north,0", "t2,NORTH,n/a", "t3,South,"])
       == answered
+  })
+}
+
+type Respelling = capitals | lower_case | doubled_space | no_break_space | padded | soft_hyphen
+
+fn respell(name: Str, ways: [Respelling]) -> Text {
+  var spelled = "{name}"
+  for way in ways {
+    spelled = match way {
+      :capitals => unicode.upper(spelled)
+      :lower_case => unicode.lower(spelled)
+      :doubled_space => spelled.replace(" Farm", "  Farm")
+      :no_break_space => spelled.replace(" ", "\u{a0}")
+      :padded => " \u{200b}{spelled} "
+      :soft_hyphen => spelled.replace("l", "l\u{ad}")
+    }
+  }
+
+  spelled
+}
+
+type Respellings = List<Respelling> where it.size <= 4
+data UnusedCells { site: Respellings, protein: Text }
+
+test "no protein cell and no spelling of a site changes an answer" (rows: [UnusedCells; 4])
+    with scenarios {
+  var labels = List<Text>()
+  for i, load in ["t1", "t2", "t2", "t3"] {
+    quoted = rows[i].protein.replace("\"", "\"\"")
+    labels.push("{load},{respell("Müller Farm", rows[i].site)},\"{quoted}\"")
+  }
+
+  with_tool(() => {
+    expect predict_labeled(labels) == CommandResult { stdout: small_answers }
   })
 }
 
