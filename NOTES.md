@@ -1,9 +1,10 @@
 # Notes
 
 ## Open questions
-- **Should a column that `predict` doesn't use be able to refuse a file of loads?** A `protein` of
-  `pending`, or a site spelled both `North` and `north`, stops every truck in the file. Ignoring those
-  columns would avoid that, but the site also shows up two loads that have one ticket number.
+- **May a load's `protein` cell break the file's form?** It may hold any text, but the file must still be
+  CSV in UTF-8, so a note with a comma or a quotation mark has to be quoted, as a spreadsheet does. A
+  cell whose quotes take in another whole row, as two bare ditto marks do, refuses the file. Otherwise
+  one load would get another's figure, against rule 5.
 
 ## Rules that must always hold
 1. Repeat scans of one sample are never split between training and testing.
@@ -15,6 +16,7 @@
 5. Every load gets one answer, an estimate or a laboratory request, and no other load affects it.
 6. A saved model gives the same answers as the one that was fitted, and a failed fit never damages it.
 7. No model is saved whose error at held-out sites is above `--max-error`.
+8. What a load's `protein` cell says never changes any answer.
 
 ## Other rules
 - One bad row refuses the whole file, and the message gives its line. So does a column that isn't
@@ -23,10 +25,11 @@
   characters or in the kind or number of spaces between their words are refused, and so is a name with
   a control character. A name with nothing visible in it is blank. Any other difference makes two names,
   even `A1` and `A 1`, or a hyphen and a dash.
-- A sample that's listed at two sites refuses the file.
+- In a file of loads, such spellings of a site aren't refused, and are one site, even within one load.
+- A sample that's listed at two sites refuses the file. So does one whose site is blank on only some rows.
 - Every calibration row needs a site, a protein result and a spectrum that isn't flat. Repeat scans
   must give the same result.
-- A `protein` cell is above 0 and below 100. In a file of loads it may be blank, and it isn't used.
+- A calibration's `protein` cell is above 0 and below 100.
 - Wavelengths must rise or fall from left to right, and may be unevenly spaced. They're compared as
   numbers, so 850 and 850.0 are the same.
 - A calibration needs two sites. No model is saved if guessing the mean protein comes within 5% of the

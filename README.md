@@ -30,7 +30,8 @@ Both commands read CSV, with a row for each scan and a column of absorbances for
 
 Rows with the same `sample` are repeat scans. `protein` is the laboratory's percentage. Loads need no
 `site` or `protein`, and can come from standard input, as `-`. Their wavelengths must be exactly the
-model's, in the same order.
+model's, in the same order. A load's `protein` may hold any note, and `North` and `north` are one site
+there, though `fit` refuses both. One sample at two different sites refuses either kind of file.
 
 ## Method
 
@@ -92,6 +93,7 @@ Proved of `predict`:
 - Loads whose wavelength list differs from the model's are refused, and nothing is printed on standard
   output for a refused file.
 - In a file that's accepted, every load gets exactly one answer, from its own rows alone.
+- No load's `protein` is passed on to the code that answers.
 - A load gets no figure if any of its scans is past the model's T² or Q limit, gave no reading, or is
   further from their mean than the model allows. A laboratory request has an empty protein cell.
 - A figure is the mean of the scans' estimates. Before it's rounded, it lies within the model's protein
@@ -110,6 +112,8 @@ Only tested:
 - Telling whether a model leaves Q anything to measure.
 - The report, and which samples it or a refusal names.
 - Reading the CSV, refusing two spellings of a name, and writing the answers' cells as rows.
+- That a file of loads is accepted, with the same answers, whatever its `protein` cells say and however
+  its sites are spelled.
 - That the commands hand the named files' contents to the proved code.
 - That a failed or interrupted `fit` leaves a whole model, the old or the new.
 

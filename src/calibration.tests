@@ -8,7 +8,7 @@ import ./wheat { Grain }
 fn model_of(text: Str) -> Model { calibrate(spectra.parse(text), 11, 20).model }
 
 fn assess(model: Model, grains: [Grain], edit rng: random.Rng) -> List<Answer> {
-  model.assess(spectra.parse(wheat.loads_file(grains, edit rng)))
+  model.assess(spectra.parse_loads(wheat.loads_file(grains, edit rng)))
 }
 
 fn new_grains(edit rng: random.Rng, count: Size) -> List<Grain> {
@@ -75,7 +75,7 @@ fn verdict_on_two_scans(model: Model, proteins: [F64; 2]) -> verdict.Verdict {
     file.add("A,{wheat.cells(Grain { protein }.scan(edit rng))}\n")
   }
 
-  model.assess(spectra.parse(file))[0].verdict
+  model.assess(spectra.parse_loads(file))[0].verdict
 }
 
 // The held-out error is 0.16, so two scans may be about 0.95 points apart.
@@ -89,7 +89,7 @@ test "noise gets no figure" (seed: u32) {
   var rng = random.new(seed)
   size = 10.0.powi(rng.between(-3, 300))
   noise = wheat.wavelengths.map(_ => "{size * rng.normal()}").join(",")
-  loads = spectra.parse("sample,{wheat.cells(wheat.wavelengths)}\nA,{noise}\n")
+  loads = spectra.parse_loads("sample,{wheat.cells(wheat.wavelengths)}\nA,{noise}\n")
   expect model_of(wheat.calibration_file(1)).assess(loads)[0].verdict == :laboratory(:unexplained)
 }
 
@@ -340,7 +340,7 @@ test "factors that use up the smoothed spectrum give no model, and fewer do" {
 
   ordinary = wheat.cells(Grain { protein: 12.0 }.scan(edit rng, wavelengths))
   odd = wheat.cells(Grain { protein: 12.0, foreign: 2.0 }.scan(edit rng, wavelengths))
-  loads = spectra.parse("sample,{wheat.cells(wavelengths)}\nA,{ordinary}\nB,{odd}\n")
+  loads = spectra.parse_loads("sample,{wheat.cells(wavelengths)}\nA,{ordinary}\nB,{odd}\n")
   answers = calibrate(file, 5, 3).model.assess(loads)
   expect answers[0].verdict is :estimate(_)
   expect answers[1].verdict == :laboratory(:unexplained)
@@ -372,7 +372,7 @@ test "rounding error sends no load to the laboratory" {
   var rng = random.new(1), loads = "sample,{wheat.cells(wheat.wavelengths)}\n"
   loads.add("wheat,{wheat.cells(Grain { protein: 12.0 }.scan(edit rng))}\n")
   for i in 0..500 { loads.add("{i},{blend(0.2 + 0.6 * rng.float())}\n") }
-  answers = model.assess(spectra.parse(loads))
+  answers = model.assess(spectra.parse_loads(loads))
   expect answers[0].verdict == :laboratory(:unexplained)
   expect count_estimates(answers) == 500
 }
@@ -383,8 +383,8 @@ test "other loads in the file don't affect a load's answer" {
   file =
     wheat.loads_file(new_grains(edit rng, 20) + [Grain { protein: 12.0, foreign: 9.0 }], edit rng)
   lines = file.lines()
-  for i, answer in model.assess(spectra.parse(file)) {
-    expect model.assess(spectra.parse("{lines[0]}\n{lines[i + 1]}")) == [answer]
+  for i, answer in model.assess(spectra.parse_loads(file)) {
+    expect model.assess(spectra.parse_loads("{lines[0]}\n{lines[i + 1]}")) == [answer]
   }
 }
 

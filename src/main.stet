@@ -92,7 +92,7 @@ fn predict(model_file: cli.File, input: cli.FileOrDash) {
   }
 
   contents = io.reader_or_stdin(input.path()).read_all()
-  answers = fitted.assess(spectra.parse(contents)) catch e {
+  answers = fitted.assess(spectra.parse_loads(contents)) catch e {
     fail Refused { message: "{input}: {e}" }
   }
 

@@ -26,7 +26,7 @@ const model = Model {
   },
 }
 
-fn assess(text: Str) -> List<Answer> { model.assess(spectra.parse(text)) }
+fn assess(text: Str) -> List<Answer> { model.assess(spectra.parse_loads(text)) }
 
 test "each load gets one answer, in the order of arrival" {
   answers = assess("""

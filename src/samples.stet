@@ -1,6 +1,5 @@
 // Gathers the repeat scans of each sample, which are the rows that have its name.
 
-import unicode
 import ./spectra { BadFile, Scan }
 
 pub data Sample { site: Text, scans: List<Scan> }
@@ -58,6 +57,6 @@ fn check_spellings(scans: [Scan]) {
 }
 
 fn check_spelling(edit spellings: Map<Text, Text>, name: Str, line: Int) {
-  earlier = spellings.get_or_insert(unicode.name_key(spectra.as_seen(name)), name)
+  earlier = spellings.get_or_insert(spectra.name_key(name), name)
   if earlier != name { fail BadFile { line, problem: :respelled(name, earlier) } }
 }

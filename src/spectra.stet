@@ -30,6 +30,7 @@ pub type Problem =
   | blank_sample
   | unprintable_name(Text)
   | bad_protein(Text)
+  | quoted_rows
   | bad_absorbance(wavelength: F64, cell: Text)
   | respelled(name: Text, earlier: Text)
   | two_sites(sample: Text)
@@ -47,6 +48,7 @@ BadFile is Shown {
       :blank_sample => "the sample has no name"
       :unprintable_name(name) => "the name {name} has a control character"
       :bad_protein(cell) => "protein must be a percentage above 0 and below 100, and is {cell}"
+      :quoted_rows => "a quotation mark in the protein cell runs on into another row"
       :bad_absorbance(wavelength, cell) => "the absorbance at {wavelength} isn't a number: {cell}"
       :respelled(name, earlier) => {
         hint: LogLine = "look for capitals, spaces or invisible characters"
@@ -85,7 +87,7 @@ fn wavelength_columns(header: csv.Reader) -> List<WavelengthColumn> {
 
 // A name's words, with one plain space between them. Pasting can bring in a no-break space, a
 // zero-width one or a soft hyphen, which nobody would see in the file.
-pub fn as_seen(name: Str) -> Text {
+fn as_seen(name: Str) -> Text {
   var visible = ""
   for c in name.chars {
     if not unicode.is_default_ignorable(c) { visible.push_char(c) }
@@ -93,6 +95,9 @@ pub fn as_seen(name: Str) -> Text {
 
   unicode.words(visible).join(" ")
 }
+
+// Two spellings of one name have the same key.
+pub fn name_key(name: Str) -> Text { unicode.name_key(as_seen(name)) }
 
 fn read_name(row: csv.Reader, column: Str) -> Text {
   name = unicode.trim(row.get(column) else "")
@@ -110,8 +115,19 @@ fn read_protein(row: csv.Reader) -> Protein? {
   fail BadFile { line: row.line, problem: :bad_protein(cell) }
 }
 
-fn read_scan(row: csv.Reader, columns: [WavelengthColumn]) -> Scan {
+// Two stray quotes, such as ditto marks, make one cell of all that's between them. One load would
+// then be paid by another's spectrum.
+fn check_no_rows_in_protein(row: csv.Reader) {
+  if not (row.get("protein") else "").has('\n') { return }
+  whole_rows = row.row.join(",").lines().count(line => line.count(",") >= row.names.size - 1)
+  if whole_rows > 1 { fail BadFile { line: row.line, problem: :quoted_rows } }
+}
+
+type FileKind = calibration | loads
+
+fn read_scan(row: csv.Reader, columns: [WavelengthColumn], kind: FileKind) -> Scan {
   claim if succeeds { result.absorbances.size == columns.size }
+  claim if succeeds and kind is :loads { result.protein is none }
 
   line = row.line
   sample = read_name(row, "sample")
@@ -122,27 +138,61 @@ fn read_scan(row: csv.Reader, columns: [WavelengthColumn]) -> Scan {
     cell.to_float() else fail BadFile { line, problem: :bad_absorbance(column.wavelength, cell) }
   })
 
-  Scan { line, sample, site: read_name(row, "site"), protein: read_protein(row), absorbances }
+  site = read_name(row, "site")
+  protein: Protein? = match kind {
+    :calibration => read_protein(row)
+    :loads => {
+      check_no_rows_in_protein(row)
+      none
+    }
+  }
+
+  Scan { line, sample, site, protein, absorbances }
 }
 
-fn read_rows(text: Str) -> Spectra {
+fn read_rows(text: Str, kind: FileKind) -> Spectra {
+  claim if succeeds and kind is :loads {
+    every scan in result.scans { scan.protein is none }
+  }
+
   var reader = csv.named_reader(text, ',')
   reader.rename_columns(name => name.trim().lower_ascii())
   columns = wavelength_columns(reader)
 
   var scans = List<Scan>()
-  while reader.next() { scans.push(read_scan(reader, columns)) }
+  while reader.next() { scans.push(read_scan(reader, columns, kind)) }
   Spectra { wavelengths: columns.map(column => column.wavelength), scans }
 }
 
-pub fn parse(contents: [u8]) -> Spectra {
+fn read_file(contents: [u8], kind: FileKind) -> Spectra {
+  claim if succeeds and kind is :loads {
+    every scan in result.scans { scan.protein is none }
+  }
+
   text = contents.utf8() else {
     line = contents.split('\n').list().find_where(line => line.utf8() is none)
       else panic("one line isn't UTF-8")
     fail BadFile { line: line + 1, problem: :not_csv(:invalid_utf8) }
   }
 
-  read_rows(text) catch csv.ParseError(e) {
+  read_rows(text, kind) catch csv.ParseError(e) {
     fail BadFile { line: e.line, problem: :not_csv(e.kind) }
   }
+}
+
+pub fn parse(contents: [u8]) -> Spectra { read_file(contents, :calibration) }
+
+// A load's protein isn't read. Its site only shows up two loads with one name, so each site is
+// given the spelling that it first has.
+pub fn parse_loads(contents: [u8]) -> Spectra {
+  claim if succeeds {
+    every scan in result.scans { scan.protein is none }
+  }
+
+  var loads = read_file(contents, :loads), sites = Map<Text, Text>()
+  for edit scan in loads.scans {
+    scan.site = sites.get_or_insert(name_key(scan.site), scan.site)
+  }
+
+  loads
 }

@@ -48,6 +48,22 @@ test "protein must be a percentage" {
   expect parse("sample,protein,850\nA,{cell},1\n") fails BadFile { problem: :bad_protein(_), .. }
 }
 
+test "a load's protein cell may hold anything" {
+  cell = each("pending", "0", "nan", "\u{1b}[2J", `"12,5 ""wet"""`, "\"late,\nask, or ring, Ann\"")
+  expect parse_loads("sample,protein,850,852\nA,{cell},1,2\n").scans
+    == [Scan { line: 2, sample: "A", site: "", protein: none, absorbances: [1.0, 2.0] }]
+}
+
+test "ditto marks for a protein can't give one load another's spectrum" {
+  file = each(
+    "sample,protein,850,852\nA,\",1,2\nB,\",3,4\n",
+    "sample,850,852,protein\r\nA,1,2,\"\r\nB,3,4,late\r\nC,5,6,\"\r\n",
+    "protein,sample,850,852\n\"late,A,1,2\nlate\",B,3,4\n",
+  )
+
+  expect parse_loads(file) fails BadFile { line: 2, problem: :quoted_rows }
+}
+
 test "text that isn't UTF-8 is refused, with its line" {
   expect parse(concat(["sample,850\nA,1\nM", [0xfc], "ller,1\n"])) fails BadFile {
     line: 3,
