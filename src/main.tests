@@ -232,6 +232,15 @@ test "whatever fails, the model is the old one or the new one" with scenarios {
   with_tool(() => check_all_or_nothing("fit known.csv -o old.json --max-factors 3"))
 }
 
+test "a fit whose report can't be printed saves nothing" with scenarios {
+  with_tool(() => {
+    fitting = scenarios.start_command("fit small.csv -o old.json", has_piped_output: true)
+    fitting.close_output()
+    expect fitting.wait_for_exit(10s) == 2
+    expect read_file("old.json") == "an earlier model"
+  })
+}
+
 fn loads() -> Text {
   var rng = random.new(1)
   wheat.loads_file([Grain { protein: 11.0 }, Grain { protein: 11.0, foreign: 1.0 }], edit rng)
