@@ -49,6 +49,9 @@ fn fit(input: cli.File, options: FitOptions) {
     }
   }
 
+  // Once the model is saved, nothing is left to fail.
+  claim if io.save returned _ { succeeds }
+
   if io.is_same_file(input.path(), options.out.path()) {
     fail cli.invalid("protein", "--out would overwrite the spectra")
   }

@@ -232,6 +232,36 @@ test "whatever fails, the model is the old one or the new one" with scenarios {
   with_tool(() => check_all_or_nothing("fit known.csv -o old.json --max-factors 3"))
 }
 
+fn fail_disk_calls(calls: [Int]) {
+  scenarios.main_host().edit_disk(disk => { disk.failing_calls = copy calls })
+}
+
+test "whichever disk call fails, exit code 2 means that --out is as it was" with scenarios {
+  out = each("old.json", "new.json")
+  stays_broken = each(false, true)
+  fitted = calibration.calibrate(spectra.parse(small), 11, 15).model.encode()
+  with_tool(() => {
+    before = read_file(out)
+    var code = 0
+    for good_calls in 0..60 {
+      fail_disk_calls([good_calls] + List.filled(if stays_broken { 100 } else { 0 }, 0))
+      code = run_command("fit small.csv -o {out}").exit_code
+      fail_disk_calls([])
+
+      after = read_file(out)
+      if code is 1 | 2 { expect after == before }
+      if code == 0 { expect after == fitted }
+      if before is some(earlier) {
+        write_file(out, earlier)
+      } else if after is not none {
+        scenarios.remove_file(out)
+      }
+    }
+
+    expect code == 0  // So every call has had its turn.
+  })
+}
+
 test "a fit whose report can't be printed saves nothing" with scenarios {
   with_tool(() => {
     fitting = scenarios.start_command("fit small.csv -o old.json", has_piped_output: true)
