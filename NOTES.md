@@ -1,6 +1,10 @@
 # Notes
 
 ## Open questions
+- **Is exit code 3 right for a save that the disk fails at its last step?** The new model is then already
+  at `--out`, and may not outlast a power cut. Exit code 2 would promise the earlier model, and writing
+  that back to a failing disk could lose both. So `fit` exits with 3, as it does if a disk error leaves
+  it unable to tell which model is there.
 - **May a load's `protein` cell break the file's form?** It may hold any text, but the file must still be
   CSV in UTF-8, so a note with a comma or a quotation mark has to be quoted, as a spreadsheet does. A
   cell whose quotes take in another whole row, as two bare ditto marks do, refuses the file. Otherwise
@@ -15,6 +19,7 @@
 4. Spectra whose wavelength list differs from the model's are refused outright.
 5. Every load gets one answer, an estimate or a laboratory request, and no other load affects it.
 6. A saved model gives the same answers as the one that was fitted, and a failed fit never damages it.
+   If `fit` exits with 1 or 2, what was at `--out` is as it was, and if nothing was there, nothing is.
 7. No model is saved whose error at held-out sites is above `--max-error`.
 8. What a load's `protein` cell says never changes any answer.
 
@@ -50,5 +55,6 @@
 - A calibration sample is named for a recheck if a scan is past a limit, or is misread by more than
   three held-out errors, or has a held-out Q that's ten times the limit of all the held-out scans. It's
   never dropped.
-- `fit` replaces an earlier model, but won't write over its own input.
+- `fit` replaces an earlier model, but won't write over its own input. It prints its report first, so a
+  report doesn't show that the model was saved.
 - A sample name that a spreadsheet would run as a formula is printed with `'` before it.

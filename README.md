@@ -20,7 +20,9 @@ protein by default), it saves nothing, and gives just the error and any misread 
     truck-5,1,laboratory,,protein is outside the calibrated range
 
 The exit code is 0 if every load was answered, even with a laboratory request, 1 if a file's contents
-were refused, and 2 for a bad command line or a file that can't be read or written.
+were refused, and 2 for a bad command line or a file that can't be read or written. If `fit`
+exits with 1 or 2, `--out` is as it was, even if the report was printed. It exits with 3 if the disk
+failed so late in the save that the new model may be in place. Fit again once the disk is sound.
 
 ## Input
 
@@ -88,6 +90,7 @@ Proved of `fit`:
 - The model keeps the wavelengths and the window that it was calibrated with.
 - The only thing that's ever saved is a finished model, and its JSON reads back as exactly that model.
   It's saved to `--out`, and only after a check that this isn't the file of spectra.
+- Once the save has succeeded, `fit` doesn't fail.
 
 Proved of `predict`:
 - Loads whose wavelength list differs from the model's are refused, and nothing is printed on standard
@@ -115,7 +118,8 @@ Only tested:
 - That a file of loads is accepted, with the same answers, whatever its `protein` cells say and however
   its sites are spelled.
 - That the commands hand the named files' contents to the proved code.
-- That a failed or interrupted `fit` leaves a whole model, the old or the new.
+- That a save that fails with exit code 2 leaves `--out` as it was, and that any failed or interrupted
+  `fit` leaves a whole model, the old or the new.
 
 A model file's sizes are checked each time it's loaded, and so is each limit's range. That it leaves Q
 something to measure is checked on every fit and every load, and it's proved that neither skips the check.

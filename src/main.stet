@@ -29,6 +29,9 @@ FitOptions is cli.Cli { out as "-o --out MODEL", max_error as "--max-error POINT
 // A file was read, but what it holds can't be used.
 data Refused { message: LogLine }
 
+// The disk failed, and the new model may be in place all the same.
+data UnsureSave { cause: io.Error }
+
 // Nothing is written but by `io.save`, which leaves the old file or the new one, and never a part.
 claim never uses files except [files.read, io.save]
 claim never uses io.save except [fit]
@@ -65,8 +68,23 @@ fn fit(input: cli.File, options: FitOptions) {
     fail Refused { message: "{input}: {e}" }
   }
 
-  io.save(options.out.path(), fitted.model.encode())
   io.write_stdout(report.describe(fitted))
+
+  encoded = fitted.model.encode()
+  io.save(options.out.path(), encoded) catch e {
+    // This is the one reason for which a save can fail after it has replaced the file.
+    if e.reason is :other and may_hold(options.out.path(), encoded) { fail UnsureSave { cause: e } }
+    fail e
+  }
+}
+
+// This is also true if the disk can't say.
+fn may_hold(path: Path, contents: [u8]) -> Bool {
+  found = io.read(path, max_bytes: contents.size) catch e {
+    return e.reason is not (:missing | :too_large)
+  }
+
+  found == contents
 }
 
 fn predict(model_file: cli.File, input: cli.FileOrDash) {
@@ -114,6 +132,9 @@ fn main() -> u8 {
     return match e {
       Refused(refused) => io.report(1, "protein: {refused.message}")
       io.Error(cause) => io.report(2, "protein: {cause}")
+      UnsureSave(save) => {
+        io.report(3, "protein: {save.cause}; the new model may be in place, so fit again")
+      }
       cli.Error(usage) => cli.report(usage)
     }
   }

@@ -249,8 +249,12 @@ test "whichever disk call fails, exit code 2 means that --out is as it was" with
       fail_disk_calls([])
 
       after = read_file(out)
-      if code is 1 | 2 { expect after == before }
-      if code == 0 { expect after == fitted }
+      match code {
+        0 => expect after == fitted
+        3 => expect after == fitted or (stays_broken and after == before)
+        else => expect code == 2 and after == before
+      }
+
       if before is some(earlier) {
         write_file(out, earlier)
       } else if after is not none {
@@ -259,6 +263,17 @@ test "whichever disk call fails, exit code 2 means that --out is as it was" with
     }
 
     expect code == 0  // So every call has had its turn.
+  })
+}
+
+test "a disk that fails once the model is in place gives exit code 3" with scenarios {
+  with_tool(() => {
+    scenarios.set_disk_fault(:error_after(1))
+    expect run_command("fit small.csv -o old.json --max-factors 6") == CommandResult {
+      exit_code: 3,
+      stdout: small_report,
+      stderr: "protein: \"old.json\": the system reported an error; the new model may be in place, so fit again\n",
+    }
   })
 }
 
