@@ -496,6 +496,20 @@ test "predict refuses a saved model that leaves Q nothing to measure" with scena
   })
 }
 
+test "predict refuses a model whose mean protein isn't finite" with scenarios {
+  fitted = calibration.calibrate(spectra.parse(small), 11, 6).model
+  damaged = fitted.encode().replace(
+    "\"mean_protein\":{fitted.regression.mean_protein}",
+    "\"mean_protein\":\"{each("NaN", "Infinity")}\"",
+  )
+
+  with_tool(() => {
+    write_file("damaged.json", damaged)
+    expect run_command("predict damaged.json -", input: small_loads)
+      == refused("damaged.json: not a usable model: it holds a number that isn't finite")
+  })
+}
+
 test "predict refuses a file that isn't a model" with scenarios {
   with_model(() => {
     result = run_command("predict loads.csv loads.csv")
