@@ -95,6 +95,9 @@ fn predict(model_file: cli.File, input: cli.FileOrDash) {
   // Whichever version saved it, a model is only used if its Q can object to something.
   claim before model.Model.assess(used, _) { used.leaves_a_residual() }
 
+  // No model is used that holds NaN or an infinity.
+  claim before model.Model.assess(used, _) { used.is_finite() }
+
   // Whatever a load's protein cell says, it never reaches the code that answers.
   claim before model.Model.assess(_, loads) {
     every scan in loads.scans { scan.protein is none }

@@ -24,6 +24,18 @@ pub fn Model.leaves_a_residual(self) -> Bool {
   }
 }
 
+// The limits and the score variances are finite in any Model.
+pub fn Model.is_finite(self) -> Bool {
+  all_finite(@wavelengths)
+    and all_finite(@regression.mean_spectrum)
+    and @regression.mean_protein.is_finite()
+    and @regression.factors.all(factor => {
+      all_finite(factor.weights) and all_finite(factor.loadings) and factor.slope.is_finite()
+    })
+}
+
+fn all_finite(numbers: [F64]) -> Bool { numbers.all(number => number.is_finite()) }
+
 pub fn Model.encode(self) -> Text {
   // Not a digit is lost, so a saved model gives the answers that the fitted one would.
   claim json.try_decode<Model>(result) is some(saved) and identical(saved, self)

@@ -80,3 +80,30 @@ test "a damaged model is refused" {
   expect model.encode().contains(good)
   expect decode(model.encode().replace(good, bad)) fails json.Error { .. }
 }
+
+// Where each number in a JSON text starts and ends. The model's field names have no digits.
+fn number_spans(text: Str) -> List<(Size, Size)> {
+  var spans = List<(Size, Size)>(), at = 0
+  while at < text.size {
+    end = text.bytes.skip(at, ascii_set("-.0123456789"))
+    if end > at { spans.push((at, end)) }
+    at = end + 1
+  }
+
+  spans
+}
+
+// This goes by the saved text, so it covers any field that's added later.
+test "a model is refused if any one of its numbers isn't finite" {
+  two_factors = Regression {
+    ..model.regression,
+    factors: List.filled(2, model.regression.factors[0]),
+  }
+
+  saved = Model { ..model, regression: two_factors }.encode()
+  expect decode(saved).regression == two_factors and number_spans(saved).size == 41
+
+  (start, end) = each(number_spans(saved))
+  number = each(`"NaN"`, `"Infinity"`, `"-Infinity"`, "1e999")
+  expect decode("{saved[..start]}{number}{saved[end..]}") fails _
+}
