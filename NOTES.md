@@ -50,6 +50,7 @@
 - `--max-error` is a finite number above 0. The chosen factors' unrounded error is compared with it after
   every other reason to refuse, and an equal error passes. It has no say in choosing the factors, or in
   the second fit without wild samples. `predict` doesn't apply it, and there's no fewest number of samples.
+- `predict` refuses a model in which any number isn't finite.
 - A load's estimate is the mean of its scans'. They disagree if one is more than three held-out errors
   from that mean.
 - A calibration sample is named for a recheck if a scan is past a limit, or is misread by more than

@@ -112,7 +112,8 @@ Only tested:
 - That those limits stop contaminated grain and pass ordinary loads, and what an odd calibration sample
   does to them.
 - That a fit is refused if wild samples have widened its Q limit.
-- Telling whether a model leaves Q anything to measure.
+- Telling whether a model leaves Q anything to measure, and that no number escapes the check for NaN
+  and infinities.
 - The report, and which samples it or a refusal names.
 - Reading the CSV, refusing two spellings of a name, and writing the answers' cells as rows.
 - That a file of loads is accepted, with the same answers, whatever its `protein` cells say and however
@@ -121,8 +122,9 @@ Only tested:
 - That a save that fails with exit code 2 leaves `--out` as it was, and that any failed or interrupted
   `fit` leaves a whole model, the old or the new.
 
-A model file's sizes are checked each time it's loaded, and so is each limit's range. That it leaves Q
-something to measure is checked on every fit and every load, and it's proved that neither skips the check.
+A model file's sizes are checked each time it's loaded, and so are each limit's range and that all its
+numbers are finite. That it leaves Q something to measure is checked on every fit and every load. It's
+proved that those last two checks are never skipped.
 
 All test and example spectra are simulated, so the accuracy on real wheat is unmeasured. On four
 cores, 50,000 scans of 1,050 wavelengths from 60 sites took up to a minute and 2.8 GB to fit. A wild

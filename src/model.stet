@@ -51,10 +51,17 @@ NothingLeft is Shown {
   }
 }
 
+pub data NotFinite {}
+
+NotFinite is Shown {
+  fn text(self) -> LogLine { "it holds a number that isn't finite" }
+}
+
 pub fn decode(saved: [u8]) -> Model {
-  claim if succeeds { result.leaves_a_residual() }
+  claim if succeeds { result.is_finite() and result.leaves_a_residual() }
 
   model = json.decode_saved<Model>(saved)
+  if not model.is_finite() { fail NotFinite {} }
   if not model.leaves_a_residual() { fail NothingLeft {} }
   model
 }
