@@ -87,6 +87,7 @@ Proved of `fit`:
 - The model has the fewest factors whose held-out error is within 5% of the best one tried, and no more
   than `--max-factors`. Its limit on repeat scans is three times that same error.
 - No model is saved if that error is above `--max-error`. That an equal error passes is only tested.
+- A fit isn't refused for its wild samples if the others give no model by themselves.
 - The model keeps the wavelengths and the window that it was calibrated with.
 - The only thing that's ever saved is a finished model, and its JSON reads back as exactly that model.
   It's saved to `--out`, and only after a check that this isn't the file of spectra.
@@ -111,7 +112,7 @@ Only tested:
 - That the saved regression and its limits are learned from all the samples, and count each one once.
 - That those limits stop contaminated grain and pass ordinary loads, and what an odd calibration sample
   does to them.
-- That a fit is refused if wild samples have widened its Q limit.
+- Which samples are wild, and that a fit is refused if they've widened its Q limit.
 - Telling whether a model leaves Q anything to measure, and that no number escapes the check for NaN
   and infinities.
 - The report, and which samples it or a refusal names.

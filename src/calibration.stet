@@ -81,6 +81,16 @@ pub fn calibrate(file: Spectra, window: Window, max_factors: Int) -> Calibration
   // This carries the claims of `learn` through to the model that's saved.
   claim if succeeds { identical(result, learn(file, window, max_factors)) }
 
+  // If the samples that aren't wild give no model by themselves, the fit stands.
+  claim if learn(file, window, max_factors) returns whole
+      and learn(
+        file.without(validation.wild(whole.trials, whole.errors.size - 1)),
+        window,
+        max_factors,
+      ) fails Refusal(_) {
+    succeeds
+  }
+
   fitted = learn(file, window, max_factors)
   suspects = validation.wild(fitted.trials, fitted.errors.size - 1)
   if suspects.is_empty() { return fitted }

@@ -238,6 +238,41 @@ test "a bad scan or a mistyped result that would let another contaminant through
   expect model_of(file) fails Refusal.spoiled(["X"])
 }
 
+// Nineteen samples near 12%, and two good ones above 14%.
+const narrow: [u8] = embed "../test/data/narrow.csv"
+
+const narrow_report = """
+  Samples: 21 from 3 sites, in 21 scans of 21 wavelengths
+  Protein: 11.70 to 14.70%
+  Factors: 4
+  Error at held-out sites: 0.281 points of protein
+
+  factors  error
+        0  0.797
+        1  0.849
+        2  0.669
+        3  0.414
+        4  0.281  chosen
+        5  0.330
+        6  0.361
+
+  site   samples  error    bias
+  North        7  0.284   0.073
+  South        7  0.261  -0.171
+  East         7  0.297   0.068
+
+  """
+
+test "if the samples that aren't wild give no model by themselves, the fit stands" {
+  file = spectra.parse(narrow)
+  fitted = calibrate(file, 11, 6)
+  expect report.describe(fitted) == narrow_report
+
+  suspects = validation.wild(fitted.trials, 6)
+  expect suspects == ["N7", "S7"]
+  expect learn(file.without(suspects), 11, 6) fails Refusal.no_signal(_)
+}
+
 type Seed = u32 where it < 10
 type Foreign = Int where 0 <= it <= 50
 type LabResult = Int where 1 <= it <= 99
