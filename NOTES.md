@@ -30,7 +30,8 @@
   characters or in the kind or number of spaces between their words are refused, and so is a name with
   a control character. A name with nothing visible in it is blank. Any other difference makes two names,
   even `A1` and `A 1`, or a hyphen and a dash.
-- In a file of loads, such spellings of a site aren't refused, and are one site, even within one load.
+- In a file of loads, site names that differ only in case, invisible characters or spaces aren't refused.
+  They're one site, even within one load.
 - A sample that's listed at two sites refuses the file. So does one whose site is blank on only some rows.
 - Every calibration row needs a site, a protein result and a spectrum that isn't flat. Repeat scans
   must give the same result.

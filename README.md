@@ -32,8 +32,9 @@ Both commands read CSV, with a row for each scan and a column of absorbances for
 
 Rows with the same `sample` are repeat scans. `protein` is the laboratory's percentage. Loads need no
 `site` or `protein`, and can come from standard input, as `-`. Their wavelengths must be exactly the
-model's, in the same order. A load's `protein` may hold any note, and `North` and `north` are one site
-there, though `fit` refuses both. One sample at two different sites refuses either kind of file.
+model's, in the same order. A load's `protein` may hold any note, quoted as CSV requires, unless its
+quotes take in another whole row. Among loads, `North` and `north` are one site. `fit` refuses such
+notes and spellings, and one sample at two different sites refuses either kind of file.
 
 ## Method
 
@@ -117,15 +118,14 @@ Only tested:
   and infinities.
 - The report, and which samples it or a refusal names.
 - Reading the CSV, refusing two spellings of a name, and writing the answers' cells as rows.
-- That a file of loads is accepted, with the same answers, whatever its `protein` cells say and however
-  its sites are spelled.
+- That a note in a load's `protein`, or another spelling of its site, refuses no file and changes no answer.
 - That the commands hand the named files' contents to the proved code.
 - That a save that fails with exit code 2 leaves `--out` as it was, and that any failed or interrupted
   `fit` leaves a whole model, the old or the new.
 
-A model file's sizes are checked each time it's loaded, and so are each limit's range and that all its
-numbers are finite. That it leaves Q something to measure is checked on every fit and every load. It's
-proved that those last two checks are never skipped.
+A model file's sizes are checked each time it's loaded, and so is each limit's range. That its numbers
+are finite is checked on every load, and that it leaves Q something to measure on every fit and every
+load. It's proved that these two checks are never skipped.
 
 All test and example spectra are simulated, so the accuracy on real wheat is unmeasured. On four
 cores, 50,000 scans of 1,050 wavelengths from 60 sites took up to a minute and 2.8 GB to fit. A wild
