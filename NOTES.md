@@ -1,14 +1,11 @@
 # Notes
 
 ## Open questions
-- **Is exit code 3 right for a save that the disk fails at its last step?** The new model is then already
-  at `--out`, and may not outlast a power cut. Exit code 2 would promise the earlier model, and writing
-  that back to a failing disk could lose both. So `fit` exits with 3, as it does if a disk error leaves
-  it unable to tell which model is there.
-- **May a load's `protein` cell break the file's form?** It may hold any text, but the file must still be
-  CSV in UTF-8, so a note with a comma or a quotation mark has to be quoted, as a spreadsheet does. A
-  cell whose quotes take in another whole row, as two bare ditto marks do, refuses the file. Otherwise
-  one load would get another's figure, against rule 5.
+- **Is rule 7 about `fit`'s `--max-error` alone?** It's taken to be. `check` has an option of that name,
+  but it limits a site's spread. So `check --out` saves a model that `fit` accepted, whatever its
+  held-out error, and exits with 0, as the ticket asks.
+- **Should results with no samples be refused?** They are, since a calibration with none is, and an
+  empty report could pass for a good one.
 
 ## Rules that must always hold
 1. Repeat scans of one sample are never split between training and testing.
@@ -18,10 +15,16 @@
    set, however often it was scanned.
 4. Spectra whose wavelength list differs from the model's are refused outright.
 5. Every load gets one answer, an estimate or a laboratory request, and no other load affects it.
-6. A saved model gives the same answers as the one that was fitted, and a failed fit never damages it.
-   If `fit` exits with 1 or 2, what was at `--out` is as it was, and if nothing was there, nothing is.
-7. No model is saved whose error at held-out sites is above `--max-error`.
+6. Apart from its corrections, a saved model gives the same answers as the one that was fitted, and a
+   failed `fit` or `check` never damages it. If either exits with 1 or 2, what was at `--out` is as it
+   was, and if nothing was there, nothing is.
+7. No model is saved whose error at held-out sites is above the `--max-error` that it was fitted with.
 8. What a load's `protein` cell says never changes any answer.
+9. A correction changes only its own site's figures, and never gives a figure to a load that the
+   uncorrected model sends to the laboratory.
+10. No sample that the model was fitted on affects a bias or a correction.
+11. Checking the same results again, with the same options and the model just saved, changes no
+    correction.
 
 ## Other rules
 - One bad row refuses the whole file, and the message gives its line. So does a column that isn't
@@ -34,7 +37,8 @@
   They're one site, even within one load.
 - A sample that's listed at two sites refuses the file. So does one whose site is blank on only some rows.
 - Every calibration row needs a site, a protein result and a spectrum that isn't flat. Repeat scans
-  must give the same result.
+  must give the same result. The rows that `check` reads may be flat, and need all the rest, even those
+  of a sample that isn't compared.
 - A calibration's `protein` cell is above 0 and below 100.
 - Wavelengths must rise or fall from left to right, and may be unevenly spaced. They're compared as
   numbers, so 850 and 850.0 are the same.
@@ -51,12 +55,15 @@
 - `--max-error` is a finite number above 0. The chosen factors' unrounded error is compared with it after
   every other reason to refuse, and an equal error passes. It has no say in choosing the factors, or in
   the second fit without wild samples. `predict` doesn't apply it, and there's no fewest number of samples.
-- `predict` refuses a model in which any number isn't finite.
+- `predict` and `check` refuse a model in which any number isn't finite, or a correction is outside −1 to 1.
+- A correction that's too small to print still counts as one, and its reason reads `site correction 0.000`.
+  A laboratory request never mentions a correction.
 - A load's estimate is the mean of its scans'. They disagree if one is more than three held-out errors
   from that mean.
 - A calibration sample is named for a recheck if a scan is past a limit, or is misread by more than
   three held-out errors, or has a held-out Q that's ten times the limit of all the held-out scans. It's
   never dropped.
-- `fit` replaces an earlier model, but won't write over its own input. It prints its report first, so a
-  report doesn't show that the model was saved.
-- A sample name that a spreadsheet would run as a formula is printed with `'` before it.
+- `fit` and `check` replace an earlier model, but won't write over the spectra that they read. They print
+  their report first, so a report doesn't show that the model was saved.
+- `check` spells sites and samples as the results do.
+- A sample or site name that a spreadsheet would run as a formula is printed in CSV with `'` before it.
