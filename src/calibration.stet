@@ -116,6 +116,15 @@ fn learn(file: Spectra, window: Window, max_factors: Int) -> Calibration {
       )
   }
 
+  // The model remembers the name of every sample in the file, and no other.
+  claim if succeeds {
+    every scan in file.scans { result.model.learned.has(scan.sample) }
+  }
+
+  claim if succeeds {
+    every name in result.model.learned { file.scans.any(scan => scan.sample == name) }
+  }
+
   // The errors are those of the held-out sites.
   claim if succeeds {
     identical(result.errors, validation.errors_by_factors(result.trials))
@@ -162,7 +171,8 @@ fn learn(file: Spectra, window: Window, max_factors: Int) -> Calibration {
 
   regression.factors.truncate(factors)
   limits = learn_limits(known, regression, errors[factors])
-  model = Model { wavelengths: file.wavelengths, window, limits, regression }
+  learned = known.all.map(reference => copy reference.name)
+  model = Model { wavelengths: file.wavelengths, window, limits, learned, regression }
   if not model.leaves_a_residual() { fail Refusal.nothing_left(factors) }
 
   Calibration { model, references: known, trials, errors }

@@ -54,6 +54,15 @@ test "fit saves the model and reports on it" with scenarios {
   })
 }
 
+test "the saved model remembers each sample's name once" with scenarios {
+  with_tool(() => {
+    expect run_command("fit known.csv -o model.json --max-factors 3").exit_code == 0
+    saved = model.decode(read_file("model.json") else panic("no model was saved"))
+    expect saved.learned
+      == wheat.sites.flat_map(site => List.filled_by(12, i => "{site[..1]}{i + 1}"))
+  })
+}
+
 test "the options reach the model" with scenarios {
   with_tool(() => {
     options = "--window 7 --max-factors 2 --max-error 1"
@@ -364,6 +373,17 @@ const small_answers = """
   t3,1,laboratory,,spectrum has features that the calibration lacks
 
   """
+
+// A version of `fit` that kept no names saved this, from small.csv.
+const older_model: [u8] = embed "../test/data/older_model.json"
+
+test "predict still takes a model that has no names" with scenarios {
+  with_tool(() => {
+    write_file("older.json", older_model)
+    expect run_command("predict older.json -", input: small_loads)
+      == CommandResult { stdout: small_answers }
+  })
+}
 
 // Runs `predict` on those scans, with the first three cells of each row replaced by its label.
 fn predict_labeled(labels: [Text]) -> CommandResult {

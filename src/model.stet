@@ -7,7 +7,13 @@ import ./samples
 import ./spectra { Scan, Spectra }
 import ./verdict { Limits, Verdict }
 
-pub data Model { wavelengths: List<F64>, window: Window, limits: Limits, regression: Regression }
+pub data Model {
+  wavelengths: List<F64>,
+  window: Window,
+  limits: Limits,
+  learned: List<Text> = [],  // the samples that it was fitted on, which older models didn't keep
+  regression: Regression,
+}
   where window <= wavelengths.size, "the smoothing window is wider than the spectrum",
     regression.is_sound(wavelengths.size), "the regression is damaged"
 
