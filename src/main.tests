@@ -530,6 +530,14 @@ test "predict refuses a model whose mean protein isn't finite" with scenarios {
   })
 }
 
+test "predict refuses a model whose correction is too large" with scenarios {
+  with_tool(() => {
+    write_file("damaged.json", older_model.replace(`"window"`, `"corrections":{"a":1.5},"window"`))
+    expect run_command("predict damaged.json -", input: small_loads)
+      == refused(`damaged.json: not a usable model: "corrections.*": must be a number from -1 to 1`)
+  })
+}
+
 test "predict refuses a file that isn't a model" with scenarios {
   with_model(() => {
     result = run_command("predict loads.csv loads.csv")

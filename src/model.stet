@@ -7,11 +7,15 @@ import ./samples
 import ./spectra { Scan, Spectra }
 import ./verdict { Limits, Verdict }
 
+// Points of protein to add to a site's figures. 0 means none.
+pub type Correction = F64 where -1.0 <= it <= 1.0, "must be a number from -1 to 1"
+
 pub data Model {
   wavelengths: List<F64>,
   window: Window,
   limits: Limits,
   learned: List<Text> = [],  // the samples that it was fitted on, which older models didn't keep
+  corrections: Map<Text, Correction> = Map(),  // by the `name_key` of the site
   regression: Regression,
 }
   where window <= wavelengths.size, "the smoothing window is wider than the spectrum",
@@ -30,7 +34,7 @@ pub fn Model.leaves_a_residual(self) -> Bool {
   }
 }
 
-// The limits and the score variances are finite in any Model.
+// The limits, the corrections and the score variances are finite in any Model.
 pub fn Model.is_finite(self) -> Bool {
   all_finite(@wavelengths)
     and all_finite(@regression.mean_spectrum)
@@ -72,7 +76,12 @@ pub fn decode(saved: [u8]) -> Model {
   model
 }
 
-pub data Answer { sample: Text, scan_count: Size, verdict: Verdict }
+pub data Answer {
+  sample: Text,
+  scan_count: Size,
+  verdict: Verdict,
+  correction: Correction = 0.0,  // its site's, which an estimate already includes
+}
 
 pub type WrongWavelengths =
   | count(found: Size, expected: Size)
@@ -113,6 +122,7 @@ spec fn Model.is_familiar(self, preprocessor: Preprocessor, scan: Scan) -> Bool 
     and reading.distance <= @limits.distance
 }
 
+// The verdict without corrections.
 fn Model.judge(self, preprocessor: Preprocessor, scans: [Scan]) -> Verdict {
   require not scans.is_empty()
 
@@ -124,6 +134,40 @@ fn Model.judge(self, preprocessor: Preprocessor, scans: [Scan]) -> Verdict {
   }
 
   @limits.judge(scans.map(scan => @read(preprocessor, scan.absorbances)))
+}
+
+pub fn Model.correction(self, site: Str) -> Correction {
+  @corrections.get(spectra.name_key(site)) else 0.0
+}
+
+fn Model.correct(self, verdict: Verdict, site: Str) -> Verdict {
+  // A laboratory request stands, with its reason.
+  claim if verdict is :laboratory(_) { identical(result, verdict) }
+
+  // A model with no corrections changes nothing, and nor does one with only other sites'.
+  spec has_none = every _, correction in @corrections { correction == 0.0 }
+  claim if has_none or (site != "" and @correction(site) == 0.0) { identical(result, verdict) }
+
+  // A load with no site may be from one that needs correcting.
+  claim if verdict is :estimate(_) and site == "" and not has_none {
+    result is :laboratory(:site_missing)
+  }
+
+  // A corrected figure is given just if it's within the laboratory's results.
+  claim if verdict is :estimate(protein) and site != "" and @correction(site) != 0.0 {
+    if @limits.lowest_protein <= protein + @correction(site) <= @limits.highest_protein {
+      result is :estimate(figure) and figure == protein + @correction(site)
+    } else {
+      result is :laboratory(:out_of_range)
+    }
+  }
+
+  :estimate(protein) = verdict else return verdict
+  if @corrections.all((_, correction) => correction == 0.0) { return verdict }
+  if site.is_empty() { return :laboratory(:site_missing) }
+
+  correction = @correction(site)
+  if correction == 0.0 { verdict } else { @limits.within_range(protein + correction) }
 }
 
 pub fn Model.assess(self, loads: Spectra) -> List<Answer> {
@@ -151,18 +195,31 @@ pub fn Model.assess(self, loads: Spectra) -> List<Answer> {
     }
   }
 
+  // With or without a correction, nobody is paid on a figure beyond the laboratory's results.
+  claim if succeeds {
+    every answer in result {
+      if answer.verdict is :estimate(protein) {
+        @limits.lowest_protein <= protein <= @limits.highest_protein
+      }
+    }
+  }
+
   // A load's answer comes from the rows with its name, and from no others.
   claim if succeeds {
     every answer in result {
       answer.scan_count == loads.scans.count(scan => scan.sample == answer.sample)
         and answer.scan_count > 0
-        and identical(
-          answer.verdict,
-          @judge(
-            Preprocessor(@wavelengths, @window),
-            loads.scans.filter(scan => scan.sample == answer.sample),
-          ),
-        )
+        and every row in loads.scans {
+          if row.sample == answer.sample {
+            uncorrected = @judge(
+              Preprocessor(@wavelengths, @window),
+              loads.scans.filter(scan => scan.sample == answer.sample),
+            )
+
+            identical(answer.verdict, @correct(uncorrected, row.site))
+              and answer.correction == @correction(row.site)
+          }
+        }
     }
   }
 
@@ -173,7 +230,8 @@ pub fn Model.assess(self, loads: Spectra) -> List<Answer> {
     answers.push(Answer {
       sample,
       scan_count: load.scans.size,
-      verdict: @judge(preprocessor, load.scans),
+      verdict: @correct(@judge(preprocessor, load.scans), load.site),
+      correction: @correction(load.site),
     })
   }
 

@@ -38,7 +38,7 @@ test "each load gets one answer, in the order of arrival" {
     """)
 
   expect answers.size == 3
-  expect answers[0] is Answer { sample: "rising", scan_count: 2, verdict: :estimate(protein) }
+  expect answers[0] is Answer { sample: "rising", scan_count: 2, verdict: :estimate(protein), .. }
     and protein.is_near(12.0, 1e-9)
   expect answers[1]
     == Answer { sample: "falling", scan_count: 1, verdict: :laboratory(:unexplained) }
@@ -58,6 +58,65 @@ test "any other wavelengths are refused, even with no loads" {
     _,
     _,
   )
+}
+
+fn with_corrections(north: Correction, south: Correction = 0.0) -> Model {
+  Model { ..model, corrections: Map.of_pairs([("north farm", north), ("south", south)]) }
+}
+
+fn verdict_at(site: Str, used: Model, scan: Str = "1,2,3,4,5") -> Verdict {
+  used.assess(spectra.parse_loads("sample,site,850,852,854,856,858\nA,{site},{scan}\n"))[0].verdict
+}
+
+test "a correction is added at its site in any spelling, and at no other" {
+  corrected = with_corrections(-0.25)
+  site = each("North Farm", "NORTH  FARM", "north\u{a0}Fa\u{ad}rm")
+  expect verdict_at(site, corrected) is :estimate(protein) and protein.is_near(11.75, 1e-9)
+  for other in ["North", "NorthFarm", "South"] {
+    expect verdict_at(other, corrected) == verdict_at(other, model)
+  }
+}
+
+test "a load needs a site just if the model has a correction that isn't 0" {
+  blank = each("", "\u{200b}")
+  expect verdict_at(blank, with_corrections(0.0, 1e-9)) == :laboratory(:site_missing)
+  expect verdict_at(blank, with_corrections(0.0, -0.0)) == verdict_at(blank, model)
+  expect verdict_at(blank, model) is :estimate(_)
+}
+
+test "a laboratory request keeps its reason, whatever the corrections" (
+  north: Correction,
+  south: Correction,
+) {
+  corrected = with_corrections(north, south)
+  for site in ["North Farm", "South", "East", ""] {
+    expect verdict_at(site, corrected, "5,4,3,2,1") == :laboratory(:unexplained)
+    expect verdict_at(site, corrected, "1,1,1,1,1") == :laboratory(:flat)
+  }
+}
+
+test "a correction can take a figure out of the range, but never brings one into it" {
+  (uncorrected, correction, expected) = each(
+    (14.5, 0.5, Verdict.estimate(15.0)),
+    (14.5, 0.501, Verdict.laboratory(:out_of_range)),
+    (9.5, -0.5, Verdict.estimate(9.0)),
+    (9.5, -0.501, Verdict.laboratory(:out_of_range)),
+    (15.25, -0.5, Verdict.laboratory(:out_of_range)),
+    (8.75, 0.5, Verdict.laboratory(:out_of_range)),
+  )
+
+  var corrected = with_corrections(correction)
+  corrected.regression.mean_protein = uncorrected
+  corrected.regression.factors[0].slope = 0.0
+  expect verdict_at("North Farm", corrected) == expected
+}
+
+test "a correction must be a number from -1 to 1" {
+  saved = with_corrections(0.125).encode()
+  expect decode(saved.replace("0.125", each("1", "-1"))) succeeds
+  for bad in ["1.0000001", "-1.0000001", `"NaN"`, `"0.5"`, "null", "true"] {
+    expect decode(saved.replace("0.125", bad)) fails json.Error { .. }
+  }
 }
 
 test "a saved model reads back" { expect decode(model.encode()) == model }
@@ -100,8 +159,8 @@ test "a model is refused if any one of its numbers isn't finite" {
     factors: List.filled(2, model.regression.factors[0]),
   }
 
-  saved = Model { ..model, regression: two_factors }.encode()
-  expect decode(saved).regression == two_factors and number_spans(saved).size == 41
+  saved = Model { ..with_corrections(0.5), regression: two_factors }.encode()
+  expect decode(saved).regression == two_factors and number_spans(saved).size == 43
 
   (start, end) = each(number_spans(saved))
   number = each(`"NaN"`, `"Infinity"`, `"-Infinity"`, "1e999")

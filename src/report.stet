@@ -82,10 +82,9 @@ fn rechecks(calibration: Calibration) -> Text {
 }
 
 pub fn answers_csv(answers: [Answer]) -> Text {
-  var writer = csv.Writer.for_people(',', line_ending: :lf)
-  writer.write_row(["sample", "scans", "result", "protein", "reason"])
-  for answer in answers { writer.write_row(answer_cells(answer)) }
-  writer.take_text()
+  var text = "sample,scans,result,protein,reason\n"
+  for answer in answers { text.add(csv_row(answer_cells(answer), [answer.sample])) }
+  text
 }
 
 fn answer_cells(answer: Answer) -> List<Text> {
@@ -104,8 +103,33 @@ fn answer_cells(answer: Answer) -> List<Text> {
       "{answer.scan_count}",
       "estimate",
       protein.to_fixed(2),
-      "",
+      if answer.correction == 0.0 { "" } else { "site correction {points(answer.correction)}" },
     ]
     :laboratory(reason) => [answer.sample, "{answer.scan_count}", "laboratory", "", reason.message]
   }
+}
+
+fn points(number: F64) -> Text {
+  text = number.to_fixed(3)
+  if text == "-0.000" { "0.000" } else { text }
+}
+
+// `names` are the cells that came from a file. A writer for people keeps them from running as
+// formulas, but it also quotes all of a row that has a negative number. So it only writes a row
+// whose names, with a plain cell after them, need it.
+fn csv_row(cells: [Text], names: [Text]) -> Text {
+  trial = names + ["plain"]
+  if row_for_people(trial) == exact_row(trial) { exact_row(cells) } else { row_for_people(cells) }
+}
+
+fn row_for_people(cells: [Text]) -> Text {
+  var writer = csv.Writer.for_people(',', line_ending: :lf)
+  writer.write_row(cells)
+  writer.take_text()
+}
+
+fn exact_row(cells: [Text]) -> Text {
+  var text = ""
+  csv.add_exact_row(edit text, cells, ',', :lf)
+  text
 }

@@ -1,5 +1,6 @@
 import random
 import ./spectra
+import ./verdict { Verdict }
 import ./wheat { Grain }
 
 test "the report names an odd spectrum and a mistyped result" {
@@ -71,4 +72,52 @@ test "a sample's name can't break the CSV or run as a formula" {
 
   expect answers_csv(answers).lines()[1..]
     == ["\"Smith, J\",2,estimate,12.35,", `"'=1+1","1","laboratory","","flat spectrum"`]
+}
+
+test "a corrected figure gives its correction, and a laboratory request only its reason" {
+  answers = [
+    Answer { sample: "A", scan_count: 1, verdict: :estimate(12.0), correction: -0.3144 },
+    Answer { sample: "B", scan_count: 1, verdict: :estimate(12.0), correction: -0.0004 },
+    Answer { sample: "C", scan_count: 1, verdict: :laboratory(:site_missing) },
+    Answer { sample: "D", scan_count: 1, verdict: :laboratory(:flat), correction: 0.5 },
+  ]
+
+  expect answers_csv(answers).lines()[1..] == [
+    "A,1,estimate,12.00,site correction -0.314",
+    "B,1,estimate,12.00,site correction 0.000",
+    "C,1,laboratory,,site is missing",
+    "D,1,laboratory,,flat spectrum",
+  ]
+}
+
+test points {
+  -0.0     => "0.000"
+  -0.00049 => "0.000"
+  -0.00051 => "-0.001"
+  1.0      => "1.000"
+}
+
+const name_parts: List<Text> = [
+  "", "a", "1", "é", "ID", "sep", " ", ",", ";", "\"", "'", "=", "@", "+", "-",
+]
+
+test "without a correction, every name is written as a writer for people writes it" {
+  verdict = each(Verdict.estimate(12.0), Verdict.laboratory(:unexplained))
+  for first in name_parts[1..] {
+    for second in name_parts {
+      for third in name_parts {
+        answer = Answer { sample: "{first}{second}{third}", scan_count: 1, verdict }
+        var writer = csv.Writer.for_people(',', line_ending: :lf)
+        writer.write_row(["sample", "scans", "result", "protein", "reason"])
+        writer.write_row(answer_cells(answer))
+        expect answers_csv([answer]) == writer.take_text()
+      }
+    }
+  }
+}
+
+test "a name beside a negative correction can't run as a formula either" {
+  answer = Answer { sample: "=1+1", scan_count: 1, verdict: :estimate(12.0), correction: -0.5 }
+  expect answers_csv([answer]).lines()[1]
+    == `"'=1+1","1","estimate","12.00","site correction -0.500"`
 }

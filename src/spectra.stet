@@ -182,8 +182,8 @@ fn read_file(contents: [u8], kind: FileKind) -> Spectra {
 
 pub fn parse(contents: [u8]) -> Spectra { read_file(contents, :calibration) }
 
-// A load's protein isn't read. Its site only shows up two loads with one name, so each site is
-// given the spelling that it first has.
+// A load's protein isn't read. Its site may be spelled in any way, so each site is given the
+// spelling that it first has.
 pub fn parse_loads(contents: [u8]) -> Spectra {
   claim if succeeds {
     every scan in result.scans { scan.protein is none }

@@ -32,6 +32,7 @@ pub table Reason | message: Str {
   extreme        | "spectrum is too far from the calibration samples"
   scans_disagree | "repeat scans disagree"
   out_of_range   | "protein is outside the calibrated range"
+  site_missing   | "site is missing"
 }
 
 // Takes the readings of the calibration's own scans, with a list for each sample.
@@ -144,6 +145,10 @@ pub fn Limits.judge(self, scans: [Reading?]) -> Verdict {
     return :laboratory(:scans_disagree)
   }
 
+  @within_range(protein)
+}
+
+pub fn Limits.within_range(self, protein: F64) -> Verdict {
   if not (@lowest_protein <= protein <= @highest_protein) { return :laboratory(:out_of_range) }
   :estimate(protein)
 }
