@@ -99,7 +99,7 @@ WrongWavelengths is Shown {
 }
 
 // There's no tolerance, since a shifted wavelength gives a wrong figure that looks plausible.
-fn Model.check_wavelengths(self, wavelengths: [F64]) {
+pub fn Model.check_wavelengths(self, wavelengths: [F64]) {
   claim succeeds == (wavelengths == @wavelengths)
 
   if wavelengths.size != @wavelengths.size {
@@ -123,7 +123,7 @@ spec fn Model.is_familiar(self, preprocessor: Preprocessor, scan: Scan) -> Bool 
 }
 
 // The verdict without corrections.
-fn Model.judge(self, preprocessor: Preprocessor, scans: [Scan]) -> Verdict {
+pub fn Model.judge(self, preprocessor: Preprocessor, scans: [Scan]) -> Verdict {
   require not scans.is_empty()
 
   // This carries the claims of `Limits.judge` through to `assess`.

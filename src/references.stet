@@ -3,7 +3,7 @@
 import ./preprocess { Preprocessor }
 import ./rows { Row, mean_row }
 import ./samples { Sample, Samples }
-import ./spectra { BadFile, Protein }
+import ./spectra { BadFile, Protein, Scan }
 
 pub data Reference {
   name: Text,
@@ -53,21 +53,39 @@ fn prepare_sample(name: Str, sample: Sample, preprocessor: Preprocessor) -> Refe
     result.name == name and result.is_made_from(sample, preprocessor)
   }
 
-  line = sample.scans[0].line
-  if sample.site.is_empty() { fail BadFile { line, problem: :no_site } }
-  protein = sample.scans[0].protein else fail BadFile { line, problem: :no_protein }
-
+  protein = first_result(sample)
   scans = sample.scans.map(scan => {
-    repeated = scan.protein else fail BadFile { line: scan.line, problem: :no_protein }
-    if repeated != protein {
-      fail BadFile { line: scan.line, problem: :two_proteins(name) }
-    }
-
+    check_result(scan, protein)
     preprocessor.apply(scan.absorbances)
       else fail BadFile { line: scan.line, problem: :flat_spectrum }
   })
 
   Reference { name, site: sample.site, protein, scans, mean_scan: mean_row(scans) }
+}
+
+// Holds a sample to all that a calibration asks of it, except that its scans may be flat.
+pub fn laboratory_result(sample: Sample) -> Protein {
+  require not sample.scans.is_empty()
+  claim if succeeds {
+    sample.site != "" and every scan in sample.scans { scan.protein == result }
+  }
+
+  protein = first_result(sample)
+  for scan in sample.scans { check_result(scan, protein) }
+  protein
+}
+
+fn first_result(sample: Sample) -> Protein {
+  line = sample.scans[0].line
+  if sample.site.is_empty() { fail BadFile { line, problem: :no_site } }
+  sample.scans[0].protein else fail BadFile { line, problem: :no_protein }
+}
+
+fn check_result(scan: Scan, protein: Protein) {
+  repeated = scan.protein else fail BadFile { line: scan.line, problem: :no_protein }
+  if repeated != protein {
+    fail BadFile { line: scan.line, problem: :two_proteins(scan.sample) }
+  }
 }
 
 // Each site is listed once, in the order of its first sample.
