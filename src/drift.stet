@@ -1,10 +1,40 @@
 // Compares a model's figures with later laboratory results, and decides which sites to correct.
 
-import ./model { Model }
+import ./model { Correction, Model }
 import ./preprocess { Preprocessor }
 import ./references
+import ./rows { mean, sum_of_squares }
 import ./samples
 import ./spectra { Spectra, name_key }
+
+const fewest_compared = 5
+
+// A bias of this many points isn't worth correcting.
+const negligible_bias = 0.1
+
+// A bias of this many standard errors may be chance.
+const standard_errors = 3.0
+
+pub table Status | label: Str {
+  too_few        | "too few"
+  erratic        | "erratic"
+  ok             | "ok"
+  service        | "service"
+  biased         | "biased"
+}
+
+// What the results say of one site.
+pub data Finding {
+  site: Text,
+  learned: Size,
+  laboratory: Size,
+  compared: Size,
+  bias: F64? = none,
+  spread: F64? = none,
+  status: Status = :too_few,
+  correction: Correction,  // the one that it should have from now on
+  recheck: Text? = none,
+}
 
 data Comparison {
   sample: Text,
@@ -41,4 +71,52 @@ fn tally(model: Model, results: Spectra) -> Map<Text, Tally> {
   }
 
   tallies
+}
+
+// A sample's difference is its error plus the present correction. That moves the mean and nothing
+// else, so it's added to the mean alone. The present correction minus the bias is then minus the
+// mean error, and leaves a bias of exactly 0 if the same results are checked again.
+fn Tally.finding(self, present: Correction, max_error: F64) -> Finding {
+  count = @compared.size
+  var finding = Finding {
+    site: @site,
+    learned: @learned,
+    laboratory: @laboratory,
+    compared: count,
+    correction: present,
+  }
+
+  if count == 0 { return finding }
+
+  mean_error = mean(@compared.map(comparison => comparison.error))
+  bias = mean_error + present
+  finding.bias = bias
+  if count == 1 { return finding }
+
+  deviations = @compared.map(comparison => comparison.error - mean_error)
+  spread = (sum_of_squares(deviations) / F64(count - 1)).sqrt()
+  finding.spread = spread
+  if count < fewest_compared { return finding }
+
+  if spread > max_error {
+    furthest = deviations.find_max_by(deviation => deviation.abs()) else panic("there are samples")
+    Finding { ..finding, status: :erratic, recheck: @compared[furthest].sample }
+  } else if is_acceptable(bias, spread, count) {
+    Finding { ..finding, status: :ok }
+  } else if Correction.of(-mean_error) is some(correction) {
+    Finding { ..finding, status: :biased, correction }
+  } else {
+    Finding { ..finding, status: :service }
+  }
+}
+
+fn is_acceptable(bias: F64, spread: F64, count: Size) -> Bool {
+  bias.abs() <= negligible_bias or bias.abs() <= standard_errors * spread / F64(count).sqrt()
+}
+
+// Returns a finding for each site in the results, in order of first appearance.
+pub fn check(model: Model, results: Spectra, max_error: F64) -> List<Finding> {
+  tally(model, results)
+    .values()
+    .map(counts => counts.finding(model.correction(counts.site), max_error))
 }
