@@ -1,6 +1,7 @@
 import cli
 import io
 import ./calibration
+import ./drift
 import ./model
 import ./preprocess { Window }
 import ./report
@@ -12,19 +13,29 @@ type Command =
   | fit(spectra: cli.File, FitOptions)
   // estimate each load's protein, or ask for a test
   | predict(model: cli.File, loads: cli.FileOrDash)
+  // compare a model with later laboratory results, site by site
+  | check(model: cli.File, results: cli.File, CheckOptions)
 
 data FitOptions {
   out: cli.File,                 // where to save the model
   window: Window = 11,           // how many wavelengths to smooth over
   max_factors: MaxFactors = 15,  // the most factors to try
-  max_error: MaxError = 0.4,     // the largest held-out error to accept, in points of protein
+  // the largest held-out error to accept, in points of protein
+  max_error: MaxError = default_max_error,
 }
+
+data CheckOptions {
+  max_error: MaxError = default_max_error,  // the largest spread to accept, in points of protein
+}
+
+const default_max_error = 0.4
 
 type MaxFactors = Int where it >= 1
 type MaxError = F64 where 0.0 < it < F64.infinity(), "must be a finite number above 0"
 
 Command is cli.Cli
 FitOptions is cli.Cli { out as "-o --out MODEL", max_error as "--max-error POINTS" }
+CheckOptions is cli.Cli { max_error as "--max-error POINTS" }
 
 // A file was read, but what it holds can't be used.
 data Refused { message: LogLine }
@@ -87,6 +98,11 @@ fn may_hold(path: Path, contents: [u8]) -> Bool {
   found == contents
 }
 
+fn load_model(file: cli.File) -> model.Model {
+  saved = io.read(file.path())
+  model.decode(saved) catch e { fail Refused { message: "{file}: not a usable model: {e}" } }
+}
+
 fn predict(model_file: cli.File, input: cli.FileOrDash) {
   // A refused file gets no answers at all.
   claim before io.write_stdout(_) { model.Model.assess returned _ }
@@ -110,11 +126,7 @@ fn predict(model_file: cli.File, input: cli.FileOrDash) {
     }
   }
 
-  saved = io.read(model_file.path())
-  fitted = model.decode(saved) catch e {
-    fail Refused { message: "{model_file}: not a usable model: {e}" }
-  }
-
+  fitted = load_model(model_file)
   contents = io.reader_or_stdin(input.path()).read_all()
   answers = fitted.assess(spectra.parse_loads(contents)) catch e {
     fail Refused { message: "{input}: {e}" }
@@ -123,10 +135,42 @@ fn predict(model_file: cli.File, input: cli.FileOrDash) {
   io.write_stdout(report.answers_csv(answers))
 }
 
+fn check(model_file: cli.File, input: cli.File, options: CheckOptions) {
+  // A refused file gets no report at all.
+  claim if fails Refused(_) { io.printed() is some(output) and output.is_empty() }
+
+  // The model is one that `predict` would use, and it knows which samples it was fitted on.
+  claim before drift.check(used, _, _) {
+    used.is_finite() and used.leaves_a_residual() and not used.learned.is_empty()
+  }
+
+  // An accepted file gets its report, and nothing else is printed.
+  claim if succeeds {
+    any drift.check(_, _, max_error) returned findings {
+      max_error == options.max_error and io.printed() == report.findings_csv(findings).bytes
+    }
+  }
+
+  fitted = load_model(model_file)
+  if fitted.learned.is_empty() {
+    fail Refused {
+      message: "{model_file}: this older model doesn't name its samples, so fit it again",
+    }
+  }
+
+  contents = io.read(input.path())
+  findings = drift.check(fitted, spectra.parse(contents), options.max_error) catch e {
+    fail Refused { message: "{input}: {e}" }
+  }
+
+  io.write_stdout(report.findings_csv(findings))
+}
+
 fn run() {
   match cli.read<Command>("protein") {
     :fit(input, options) => fit(input, options)
     :predict(model_file, input) => predict(model_file, input)
+    :check(model_file, input, options) => check(model_file, input, options)
   }
 }
 

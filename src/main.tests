@@ -545,3 +545,83 @@ test "predict refuses a file that isn't a model" with scenarios {
     expect result.stderr.starts_with("protein: loads.csv: not a usable model: ")
   })
 }
+
+// Later results for a model of small.csv, with a site of each status.
+const results: [u8] = embed "../test/data/results.csv"
+
+// Five more from North, which has drifted further.
+const later: [u8] = embed "../test/data/later.csv"
+
+const findings_header = "site,learned,laboratory,compared,bias,spread,status,correction,recheck"
+
+const first_findings = """
+  {findings_header}
+  North,1,1,6,-0.446,0.070,biased,0.446,
+  South,0,0,5,0.190,0.231,ok,0.000,
+  East,0,1,4,0.522,0.039,too few,0.000,
+  West,0,0,5,-0.101,0.875,erratic,0.000,d3
+  Hill,0,0,5,1.276,0.034,service,0.000,
+  Mill,0,0,5,0.314,0.072,biased,-0.314,
+  Quay,0,0,1,0.205,,too few,0.000,
+  Ford,1,0,0,,,too few,0.000,
+
+  """
+
+fn with_results(scene: fn()) {
+  saved = calibration.calibrate(spectra.parse(small), 11, 6).model.encode()
+  files: [(Str, [u8])] = [("model.json", saved), ("results.csv", results), ("later.csv", later)]
+  scenarios.run(main, autostart: false, files: files, scene)
+}
+
+test "check reports on each site, and changes nothing" with scenarios {
+  with_results(() => {
+    before = read_file("model.json")
+    expect run_command("check model.json results.csv") == CommandResult { stdout: first_findings }
+    expect read_file("model.json") == before
+  })
+}
+
+test "check's --max-error limits the spread, and is a finite number above 0" with scenarios {
+  with_results(() => {
+    expect run_command("check model.json results.csv --max-error 1")
+      == CommandResult { stdout: first_findings.replace("erratic,0.000,d3", "ok,0.000,") }
+
+    for limit in ["0", "-1", "nan", "inf", "1e999", "x", ""] {
+      result = run_command("check model.json results.csv --max-error={limit}")
+      expect result.exit_code == 2 and result.stdout == "" and result.stderr.contains("--max-error")
+    }
+  })
+}
+
+test "check refuses an older model, and one that isn't usable" with scenarios {
+  with_results(() => {
+    write_file("older.json", older_model)
+    expect run_command("check older.json later.csv")
+      == refused("older.json: this older model doesn't name its samples, so fit it again")
+
+    result = run_command("check later.csv later.csv")
+    expect result.exit_code == 1 and result.stdout == ""
+    expect result.stderr.starts_with("protein: later.csv: not a usable model: ")
+  })
+}
+
+test "check prints nothing for results that it refuses" with scenarios {
+  (good, bad, reason) = each(
+    (
+      ",1050\n",
+      ",1051\n",
+      "the wavelengths differ from the model's: number 21 is 1051, and the model's is 1050",
+    ),
+    (
+      "NORTH,13.0,",
+      "NORTH,pending,",
+      "line 3: protein must be a percentage above 0 and below 100, and is pending",
+    ),
+    ("h5,NORTH,", "h5,,", "line 6: a calibration scan needs a site"),
+  )
+
+  with_results(() => {
+    write_file("bad.csv", later.replace(good, bad))
+    expect run_command("check model.json bad.csv") == refused("bad.csv: {reason}")
+  })
+}

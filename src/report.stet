@@ -3,6 +3,7 @@
 import csv
 import unicode
 import ./calibration { Calibration }
+import ./drift { Finding }
 import ./model { Answer }
 import ./validation
 
@@ -107,6 +108,29 @@ fn answer_cells(answer: Answer) -> List<Text> {
     ]
     :laboratory(reason) => [answer.sample, "{answer.scan_count}", "laboratory", "", reason.message]
   }
+}
+
+pub fn findings_csv(findings: [Finding]) -> Text {
+  var text = "site,learned,laboratory,compared,bias,spread,status,correction,recheck\n"
+  for finding in findings {
+    text.add(csv_row(finding_cells(finding), [finding.site, finding.recheck else ""]))
+  }
+
+  text
+}
+
+fn finding_cells(finding: Finding) -> List<Text> {
+  [
+    finding.site,
+    "{finding.learned}",
+    "{finding.laboratory}",
+    "{finding.compared}",
+    finding.bias.map(bias => points(bias)) else "",
+    finding.spread.map(spread => points(spread)) else "",
+    finding.status.label,
+    points(finding.correction),
+    finding.recheck else "",
+  ]
 }
 
 fn points(number: F64) -> Text {

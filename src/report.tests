@@ -121,3 +121,26 @@ test "a name beside a negative correction can't run as a formula either" {
   expect answers_csv([answer]).lines()[1]
     == `"'=1+1","1","estimate","12.00","site correction -0.500"`
 }
+
+test "a site or a sample to recheck can't break the CSV or run as a formula" {
+  (site, recheck, row) = each(
+    ("North", "A-1", "North,1,2,5,-0.250,0.500,erratic,0.000,A-1"),
+    ("Smith, J", "A", `"Smith, J",1,2,5,-0.250,0.500,erratic,0.000,A`),
+    ("=1", "A", `"'=1","1","2","5","-0.250","0.500","erratic","0.000","A"`),
+    ("North", "@A", `"North","1","2","5","-0.250","0.500","erratic","0.000","'@A"`),
+  )
+
+  finding = Finding {
+    site,
+    learned: 1,
+    laboratory: 2,
+    compared: 5,
+    bias: -0.25,
+    spread: 0.5,
+    status: :erratic,
+    correction: -0.0001,
+    recheck,
+  }
+
+  expect findings_csv([finding]).lines()[1] == row
+}
