@@ -120,3 +120,14 @@ pub fn check(model: Model, results: Spectra, max_error: F64) -> List<Finding> {
     .values()
     .map(counts => counts.finding(model.correction(counts.site), max_error))
 }
+
+pub fn corrected(take model: Model, findings: [Finding]) -> Model {
+  var changed = model
+  for finding in findings {
+    if finding.status is :biased {
+      changed.corrections[name_key(finding.site)] = finding.correction
+    }
+  }
+
+  changed
+}

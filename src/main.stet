@@ -25,6 +25,7 @@ data FitOptions {
 }
 
 data CheckOptions {
+  out: cli.File?,                           // where to save the model with its corrections
   max_error: MaxError = default_max_error,  // the largest spread to accept, in points of protein
 }
 
@@ -35,17 +36,17 @@ type MaxError = F64 where 0.0 < it < F64.infinity(), "must be a finite number ab
 
 Command is cli.Cli
 FitOptions is cli.Cli { out as "-o --out MODEL", max_error as "--max-error POINTS" }
-CheckOptions is cli.Cli { max_error as "--max-error POINTS" }
+CheckOptions is cli.Cli { out as "-o --out NEW", max_error as "--max-error POINTS" }
 
 // A file was read, but what it holds can't be used.
 data Refused { message: LogLine }
 
 // The disk failed, and the new model may be in place all the same.
-data UnsureSave { cause: io.Error }
+data UnsureSave { cause: io.Error, advice: LogLine }
 
 // Nothing is written but by `io.save`, which leaves the old file or the new one, and never a part.
 claim never uses files except [files.read, io.save]
-claim never uses io.save except [fit]
+claim never uses io.save except [fit, check]
 
 fn fit(input: cli.File, options: FitOptions) {
   // It's saved where it was asked to be, and never over the spectra.
@@ -80,11 +81,14 @@ fn fit(input: cli.File, options: FitOptions) {
   }
 
   io.write_stdout(report.describe(fitted))
+  save_model(options.out.path(), fitted.model, "fit again")
+}
 
-  encoded = fitted.model.encode()
-  io.save(options.out.path(), encoded) catch e {
+fn save_model(path: Path, finished: model.Model, advice: LogLine) {
+  encoded = finished.encode()
+  io.save(path, encoded) catch e {
     // This is the one reason for which a save can fail after it has replaced the file.
-    if e.reason is :other and may_hold(options.out.path(), encoded) { fail UnsureSave { cause: e } }
+    if e.reason is :other and may_hold(path, encoded) { fail UnsureSave { cause: e, advice } }
     fail e
   }
 }
@@ -151,6 +155,28 @@ fn check(model_file: cli.File, input: cli.File, options: CheckOptions) {
     }
   }
 
+  // A model is saved only where it was asked to be, and never over the results.
+  claim before io.save(path, _) {
+    options.out is some(out)
+      and path == out.path()
+      and io.is_same_file(input.path(), path) returned false
+  }
+
+  // It's the model that was checked, with the corrections that were reported.
+  claim before io.save(_, saved) {
+    any drift.check(used, _, _) returned findings {
+      saved == drift.corrected(used, findings).encode().bytes
+    }
+  }
+
+  // With --out, it's always saved, and then nothing is left to fail.
+  claim if succeeds and options.out is not none { io.save returned _ }
+  claim if io.save returned _ { succeeds }
+
+  if options.out is some(out) and io.is_same_file(input.path(), out.path()) {
+    fail cli.invalid("protein", "--out would overwrite the results")
+  }
+
   fitted = load_model(model_file)
   if fitted.learned.is_empty() {
     fail Refused {
@@ -164,6 +190,9 @@ fn check(model_file: cli.File, input: cli.File, options: CheckOptions) {
   }
 
   io.write_stdout(report.findings_csv(findings))
+  if options.out is some(out) {
+    save_model(out.path(), drift.corrected(fitted, findings), "check again")
+  }
 }
 
 fn run() {
@@ -180,7 +209,7 @@ fn main() -> u8 {
       Refused(refused) => io.report(1, "protein: {refused.message}")
       io.Error(cause) => io.report(2, "protein: {cause}")
       UnsureSave(save) => {
-        io.report(3, "protein: {save.cause}; the new model may be in place, so fit again")
+        io.report(3, "protein: {save.cause}; the new model may be in place, so {save.advice}")
       }
       cli.Error(usage) => cli.report(usage)
     }

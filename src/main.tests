@@ -245,34 +245,37 @@ fn fail_disk_calls(calls: [Int]) {
   scenarios.main_host().edit_disk(disk => { disk.failing_calls = copy calls })
 }
 
+// Runs a command that should save `finished`, with each of its disk calls failing in turn.
+fn expect_honest_exit_codes(command: Str, out: Str, finished: Str, stays_broken: Bool) {
+  before = read_file(out)
+  var code = 0
+  for good_calls in 0..60 {
+    fail_disk_calls([good_calls] + List.filled(if stays_broken { 100 } else { 0 }, 0))
+    code = run_command("{command} -o {out}").exit_code
+    fail_disk_calls([])
+
+    after = read_file(out)
+    match code {
+      0 => expect after == finished
+      3 => expect after == finished or (stays_broken and after == before)
+      else => expect code == 2 and after == before
+    }
+
+    if before is some(earlier) {
+      write_file(out, earlier)
+    } else if after is not none {
+      scenarios.remove_file(out)
+    }
+  }
+
+  expect code == 0  // So every call has had its turn.
+}
+
 test "whichever disk call fails, exit code 2 means that --out is as it was" with scenarios {
   out = each("old.json", "new.json")
   stays_broken = each(false, true)
   fitted = calibration.calibrate(spectra.parse(small), 11, 15).model.encode()
-  with_tool(() => {
-    before = read_file(out)
-    var code = 0
-    for good_calls in 0..60 {
-      fail_disk_calls([good_calls] + List.filled(if stays_broken { 100 } else { 0 }, 0))
-      code = run_command("fit small.csv -o {out}").exit_code
-      fail_disk_calls([])
-
-      after = read_file(out)
-      match code {
-        0 => expect after == fitted
-        3 => expect after == fitted or (stays_broken and after == before)
-        else => expect code == 2 and after == before
-      }
-
-      if before is some(earlier) {
-        write_file(out, earlier)
-      } else if after is not none {
-        scenarios.remove_file(out)
-      }
-    }
-
-    expect code == 0  // So every call has had its turn.
-  })
+  with_tool(() => expect_honest_exit_codes("fit small.csv", out, fitted, stays_broken))
 }
 
 test "a disk that fails once the model is in place gives exit code 3" with scenarios {
@@ -623,5 +626,136 @@ test "check prints nothing for results that it refuses" with scenarios {
   with_results(() => {
     write_file("bad.csv", later.replace(good, bad))
     expect run_command("check model.json bad.csv") == refused("bad.csv: {reason}")
+  })
+}
+
+// t1 to t4 are one scan under different sites.
+const site_loads: [u8] = embed "../test/data/site_loads.csv"
+
+const corrected_answers = """
+  sample,scans,result,protein,reason
+  t1,1,estimate,12.82,site correction 0.446
+  t2,1,estimate,12.37,
+  t3,1,estimate,12.37,
+  t4,1,laboratory,,site is missing
+  t5,2,estimate,12.62,site correction -0.314
+  t6,1,laboratory,,spectrum has features that the calibration lacks
+  t7,1,laboratory,,spectrum has features that the calibration lacks
+  t8,1,laboratory,,protein is outside the calibrated range
+  t9,1,laboratory,,protein is outside the calibrated range
+
+  """
+
+const second_findings = """
+  {findings_header}
+  North,1,1,6,0.000,0.070,ok,0.446,
+  South,0,0,5,0.190,0.231,ok,0.000,
+  East,0,1,4,0.522,0.039,too few,0.000,
+  West,0,0,5,-0.101,0.875,ok,0.000,
+  Hill,0,0,5,1.276,0.034,service,0.000,
+  Mill,0,0,5,0.000,0.072,ok,-0.314,
+  Quay,0,0,1,0.205,,too few,0.000,
+  Ford,1,0,0,,,too few,0.000,
+
+  """
+
+test "check saves corrections that predict applies, and later results build on them"
+    with scenarios {
+  with_results(() => {
+    expect run_command("check model.json results.csv --out corrected.json")
+      == CommandResult { stdout: first_findings }
+    expect run_command("predict corrected.json -", input: site_loads)
+      == CommandResult { stdout: corrected_answers }
+    expect run_command("check corrected.json results.csv --max-error 1")
+      == CommandResult { stdout: second_findings }
+
+    // Mill isn't in these, and keeps its correction.
+    expect run_command("check corrected.json later.csv --out corrected.json")
+      == CommandResult { stdout: "{findings_header}\nNORTH,0,0,5,-0.287,0.042,biased,0.733,\n" }
+    expect run_command("predict corrected.json -", input: site_loads) == CommandResult {
+      stdout: corrected_answers.replace(
+        "12.82,site correction 0.446",
+        "13.11,site correction 0.733",
+      ),
+    }
+
+    before = read_file("corrected.json")
+    write_file("shifted.csv", later.replace(",1050\n", ",1051\n"))
+    result = run_command("check corrected.json shifted.csv --out corrected.json")
+    expect result.exit_code == 1 and result.stdout == "" and result.stderr.contains("wavelengths")
+    expect read_file("corrected.json") == before
+  })
+}
+
+test "check saves the model even if no correction changed" with scenarios {
+  with_results(() => {
+    expect run_command("check model.json results.csv -o a.json --max-error 0.01").exit_code == 0
+    expect read_file("a.json") == read_file("model.json")
+
+    expect run_command("check model.json results.csv -o b.json").exit_code == 0
+    expect run_command("check b.json results.csv -o c.json").exit_code == 0
+    expect read_file("c.json") == read_file("b.json") and read_file("b.json") != read_file("a.json")
+  })
+}
+
+test "refitting drops the corrections" with scenarios {
+  with_results(() => {
+    fitted = read_file("model.json")
+    write_file("small.csv", small)
+    expect run_command("check model.json results.csv -o model.json").exit_code == 0
+    expect run_command("fit small.csv -o model.json --max-factors 6").exit_code == 0
+    expect read_file("model.json") == fitted
+  })
+}
+
+test "check won't write over the results" with scenarios {
+  with_results(() => {
+    result = run_command("check model.json results.csv -o {each("results.csv", "./results.csv")}")
+    expect result.exit_code == 2 and result.stdout == ""
+    expect result.stderr.contains("--out would overwrite the results")
+    expect scenarios.read_file_bytes("results.csv") == results
+  })
+}
+
+test "whatever fails, a checked model is the old one or the new one" with scenarios {
+  with_results(() => check_all_or_nothing("check model.json results.csv -o model.json"))
+}
+
+test "whichever disk call fails in a check, exit code 2 means that --out is as it was"
+    with scenarios {
+  out = each("model.json", "new.json")
+  stays_broken = each(false, true)
+  with_results(() => {
+    expect run_command("check model.json later.csv -o wanted.json").exit_code == 0
+    wanted = read_file("wanted.json") else panic("no model was saved")
+    expect_honest_exit_codes("check model.json later.csv", out, wanted, stays_broken)
+  })
+}
+
+// Fitting again would drop the corrections.
+test "after exit code 3, the advice is to check again" with scenarios {
+  with_results(() => {
+    scenarios.set_disk_fault(:error_after(1))
+    result = run_command("check model.json results.csv -o model.json")
+    expect result.exit_code == 3 and result.stdout == first_findings
+    expect result.stderr.ends_with("; the new model may be in place, so check again\n")
+  })
+}
+
+test "a check whose report can't be printed saves nothing" with scenarios {
+  with_results(() => {
+    checking =
+      scenarios.start_command("check model.json results.csv -o new.json", has_piped_output: true)
+    checking.close_output()
+    expect checking.wait_for_exit(10s) == 2
+    expect read_file("new.json") is none
+  })
+}
+
+test "loads are answered by the old model or the new one while a check saves" with scenarios {
+  with_results(() => {
+    write_file("loads.csv", site_loads)
+    checking = "check model.json results.csv -o model.json"
+    scenarios.check_concurrent(checking, "predict model.json loads.csv")
   })
 }
