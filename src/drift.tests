@@ -157,3 +157,92 @@ test "a site's present correction is found in any spelling" {
   expect findings.map(finding => "{finding.site} {finding.bias else 0.0} {finding.correction}")
     == ["South 1 0", "NORTH 1.25 0.25"]
 }
+
+type Farm = north | south | east
+type Shape = ordinary | odd | known
+type Tenths = Int where -13 <= it <= 13
+type Noise = Int where -4 <= it <= 4
+type Noises = List<(Shape, Noise)> where it.size <= 9
+
+// A site's present correction, how far its instrument is off, and its samples beyond the first
+// four.
+data Season { farm: Farm, present: Correction, drift: Tenths, samples: Noises }
+
+data Row { name: Text, site: Text, protein: F64, shape: Shape }
+
+fn rows_of(seasons: [Season]) -> List<Row> {
+  var all = List<Row>()
+  for season in seasons {
+    for (shape, noise) in season.samples + List.filled(4, (Shape.ordinary, Noise(0))) {
+      protein = 12.0 - 0.1003 * F64(season.drift) - 0.17 * F64(noise)
+      all.push(Row { name: "S{all.size}", site: season.farm.name.upper_ascii(), protein, shape })
+    }
+  }
+
+  all
+}
+
+fn model_for(seasons: [Season]) -> Model {
+  learned = rows_of(seasons).filter(row => row.shape is :known).map(row => row.name.lower_ascii())
+  corrections = Map.of(seasons, season => ("{season.farm.name}", season.present))
+  Model { ..uncorrected, learned, corrections: corrections }
+}
+
+fn file_of(all: [Row]) -> Spectra {
+  lines = all.map(row => {
+    "{row.name},{row.site},{row.protein},{if row.shape is :odd { falling } else { rising }}\n"
+  })
+
+  results_of(lines.join(""))
+}
+
+// This follows the ticket's words, with the correction added to each difference.
+fn plain_outcome(all: [Row], present: F64) -> (Status, F64) {
+  differences = all.filter(row => row.shape is :ordinary).map(row => 12.0 + present - row.protein)
+  n = F64(differences.size)
+  if n < 5.0 { return (:too_few, present) }
+
+  var bias = 0.0, squares = 0.0
+  for difference in differences { bias += difference / n }
+  for difference in differences { squares += (difference - bias).powi(2) }
+  spread = (squares / (n - 1.0)).sqrt()
+  if spread > 0.25 { return (:erratic, present) }
+  if bias.abs() <= max(0.1, 3.0 * spread / n.sqrt()) { return (:ok, present) }
+  if (present - bias).abs() > 1.0 { return (:service, present) }
+  (:biased, present - bias)
+}
+
+type Seasons = List<Season> where 1 <= it.size <= 3
+
+test "the statuses and the saved corrections agree with a plain version" (seasons: Seasons) {
+  all = rows_of(seasons)
+  var before = model_for(seasons)
+  before.corrections["absent"] = 0.5
+  findings = check(before, file_of(all), 0.25)
+  after = corrected(before, findings)
+
+  sites = all.group_by(row => copy row.site)
+  expect findings.map(finding => copy finding.site) == sites.keys()
+  for finding in findings {
+    (status, correction) = plain_outcome(sites[finding.site], before.correction(finding.site))
+    expect finding.status == status and finding.correction.is_near(correction, 1e-12)
+    expect after.correction(finding.site) == finding.correction
+  }
+
+  expect after.correction("Absent") == 0.5
+  expect Model { ..after, corrections: before.corrections } == before
+}
+
+test "checking the same results again changes no correction" (seasons: Seasons) {
+  results = file_of(rows_of(seasons))
+  first = model_for(seasons)
+  saved = model.decode(corrected(first, check(first, results, 0.25)).encode())
+  expect corrected(saved, check(saved, results, 0.25)) == saved
+}
+
+test "a learned sample's result affects nothing" (seasons: Seasons, protein: spectra.Protein) {
+  all = rows_of(seasons)
+  changed = all.map(row => if row.shape is :known { Row { ..row, protein } } else { copy row })
+  used = model_for(seasons)
+  expect check(used, file_of(changed), 0.25) == check(used, file_of(all), 0.25)
+}
