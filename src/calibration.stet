@@ -152,6 +152,11 @@ fn learn(file: Spectra, window: Window, max_factors: Int) -> Calibration {
   preprocessor = Preprocessor(file.wavelengths, window)
   known = references.prepare(samples.gather(file.scans), preprocessor)
   if known.sites().size < 2 { fail Refusal.too_few_sites }
+  learned = known.all.map(reference => copy reference.name)
+  prove every scan in file.scans { known.all.any(reference => reference.name == scan.sample) }
+  prove every scan in file.scans { learned.has(scan.sample) }
+  prove every reference in known.all { file.scans.any(scan => scan.sample == reference.name) }
+  prove every name in learned { file.scans.any(scan => scan.sample == name) }
 
   // This is fitted first, so that validation can't choose more factors than it has.
   var regression = pls.fit(
@@ -171,7 +176,6 @@ fn learn(file: Spectra, window: Window, max_factors: Int) -> Calibration {
 
   regression.factors.truncate(factors)
   limits = learn_limits(known, regression, errors[factors])
-  learned = known.all.map(reference => copy reference.name)
   model = Model { wavelengths: file.wavelengths, window, limits, learned, regression }
   if not model.leaves_a_residual() { fail Refusal.nothing_left(factors) }
 

@@ -4,7 +4,7 @@ import ./model { Correction, Model }
 import ./preprocess { Preprocessor }
 import ./references
 import ./rows { mean, sum_of_squares }
-import ./samples
+import ./samples { Sample }
 import ./spectra { Spectra, name_key }
 
 const fewest_compared = 5
@@ -41,8 +41,17 @@ data Comparison {
   error: F64,  // its uncorrected figure minus the laboratory's result
 }
 
+spec fn Comparison.is_made_from(self, sample: Sample, model: Model) -> Bool {
+  model.judge(Preprocessor(model.wavelengths, model.window), sample.scans) is :estimate(figure)
+    and every scan in sample.scans {
+      scan.protein is some(protein) and identical(@error, figure - protein)
+    }
+}
+
 // One site's samples.
 data Tally { site: Text, learned: Size = 0, laboratory: Size = 0, compared: List<Comparison> = [] }
+
+spec fn Tally.total(self) -> Int { @learned + @laboratory + @compared.size }
 
 pub data NoSamples {}
 
@@ -52,13 +61,52 @@ NoSamples is Shown {
 
 // The tallies are by the `name_key` of the site, in order of first appearance.
 fn tally(model: Model, results: Spectra) -> Map<Text, Tally> {
+  claim if succeeds {
+    every key, counts in result { key == name_key(counts.site) }
+  }
+
+  // No sample that the model was fitted on is compared, in any spelling.
+  claim if succeeds {
+    every _, counts in result {
+      every comparison in counts.compared {
+        every name in model.learned { name_key(name) != name_key(comparison.sample) }
+      }
+    }
+  }
+
+  // A comparison is counted at its sample's own site, and comes from that sample's rows alone.
+  claim if succeeds {
+    every key, counts in result {
+      every comparison in counts.compared {
+        samples.gather(results.scans).by_name.get(comparison.sample) is some(sample)
+          and name_key(sample.site) == key
+          and comparison.is_made_from(sample, model)
+      }
+    }
+  }
+
+  // Each sample counts once, however often it was scanned.
+  claim if succeeds {
+    result.values().sum(counts => counts.total()) == samples.gather(results.scans).by_name.size
+  }
+
   model.check_wavelengths(results.wavelengths)
   if results.scans.is_empty() { fail NoSamples {} }
 
   preprocessor = Preprocessor(model.wavelengths, model.window)
   learned = Set.of(model.learned.map(name => name_key(name)))
+  gathered = samples.gather(results.scans)
   var tallies = Map<Text, Tally>()
-  for name, sample in samples.gather(results.scans).by_name {
+  for name, sample in gathered.by_name {
+    invariant tallies.values().sum(counts => counts.total()) + _rest.size() == gathered.by_name.size
+    invariant every key, counts in tallies {
+      every comparison in counts.compared {
+        gathered.by_name.get(comparison.sample) is some(source)
+          and name_key(source.site) == key
+          and comparison.is_made_from(source, model)
+      }
+    }
+
     protein = references.laboratory_result(sample)
     edit counts = tallies.get_or_insert(name_key(sample.site), Tally { site: sample.site })
     if learned.has(name_key(name)) {
@@ -77,6 +125,29 @@ fn tally(model: Model, results: Spectra) -> Map<Text, Tally> {
 // else, so it's added to the mean alone. The present correction minus the bias is then minus the
 // mean error, and leaves a bias of exactly 0 if the same results are checked again.
 fn Tally.finding(self, present: Correction, max_error: F64) -> Finding {
+  claim result.site == @site
+
+  // Only a biased site's correction changes.
+  claim result.status is :biased or identical(result.correction, present)
+
+  // Nobody's pay changes on a few samples, on scattered ones, or on a bias that may be chance.
+  claim if result.status is :biased {
+    @compared.size >= 5
+      and result.bias is some(bias)
+      and result.spread is some(spread)
+      and not (spread > max_error)
+      and identical(bias, mean(@compared.map(comparison => comparison.error)) + present)
+      and bias.abs() > 0.1
+      and not (bias.abs() <= 3.0 * spread / F64(@compared.size).sqrt())
+  }
+
+  // The new correction cancels the mean error.
+  claim if result.status is :biased {
+    mean(@compared.map(comparison => comparison.error)) + result.correction == 0.0
+  }
+
+  claim (result.recheck is not none) == (result.status is :erratic)
+
   count = @compared.size
   var finding = Finding {
     site: @site,
@@ -116,18 +187,96 @@ fn is_acceptable(bias: F64, spread: F64, count: Size) -> Bool {
 
 // Returns a finding for each site in the results, in order of first appearance.
 pub fn check(model: Model, results: Spectra, max_error: F64) -> List<Finding> {
-  tally(model, results)
+  claim if results.wavelengths != model.wavelengths { fails }
+
+  // A finding comes from its site's tally and present correction, and from nothing else.
+  claim if succeeds {
+    tallies = tally(model.uncorrected(), results).values()
+    result.size == tallies.size and every i, counts in tallies {
+      identical(result[i], counts.finding(model.correction(counts.site), max_error))
+    }
+  }
+
+  // No site has two findings, in any spelling.
+  claim if succeeds {
+    every i in 0..result.size {
+      every j in 0..i { name_key(result[i].site) != name_key(result[j].site) }
+    }
+  }
+
+  tally(model.uncorrected(), results)
     .values()
     .map(counts => counts.finding(model.correction(counts.site), max_error))
 }
 
-pub fn corrected(take model: Model, findings: [Finding]) -> Model {
-  var changed = model
-  for finding in findings {
-    if finding.status is :biased {
-      changed.corrections[name_key(finding.site)] = finding.correction
+// The model to save.
+pub fn corrected(model: Model, findings: [Finding]) -> Model {
+  // It's the same model in all else.
+  claim identical(result, Model { ..model, corrections: result.corrections })
+
+  // A site keeps its correction unless it was found to be biased.
+  claim every key: Text {
+    identical(result.corrections.get(key), model.corrections.get(key))
+      or any finding in findings { finding.status is :biased and name_key(finding.site) == key }
+  }
+
+  // Then it gets the correction of its own finding.
+  claim every biased in findings {
+    if biased.status is :biased {
+      any finding in findings {
+        name_key(finding.site) == name_key(biased.site)
+          and identical(result.correction(biased.site), finding.correction)
+      }
     }
   }
 
-  changed
+  var corrections = model.corrections
+  for finding in findings {
+    if finding.status is :biased { corrections[name_key(finding.site)] = finding.correction }
+  }
+
+  Model { ..model, corrections }
+}
+
+// A sample that isn't compared is counted, and has no other effect.
+pub proof fn only_compared_samples_matter(a: Tally, b: Tally, present: Correction, max_error: F64) {
+  require identical(a.compared, b.compared)
+  claim identical(a.finding(present, max_error).bias, b.finding(present, max_error).bias)
+  claim identical(
+    a.finding(present, max_error).correction,
+    b.finding(present, max_error).correction,
+  )
+}
+
+// Each site is saved with the correction that's reported for it.
+pub proof fn saves_what_it_reports(model: Model, results: Spectra, max_error: F64) {
+  claim if check(model, results, max_error) returns findings {
+    every finding in findings {
+      identical(corrected(model, findings).correction(finding.site), finding.correction)
+    }
+  }
+}
+
+proof fn one_correction_is_enough(counts: Tally, present: Correction, max_error: F64) {
+  claim counts.finding(counts.finding(present, max_error).correction, max_error).status
+    is not :biased
+}
+
+// Checking the same results again, with the model that was saved, changes no correction.
+pub proof fn checking_again_changes_nothing(model: Model, results: Spectra, max_error: F64) {
+  claim if check(model, results, max_error) returns first
+      and check(corrected(model, first), results, max_error) returns second {
+    every finding in second { finding.status is not :biased }
+  }
+
+  if check(model, results, max_error) returns first {
+    saves_what_it_reports(model, results, max_error)
+    prove identical(corrected(model, first).uncorrected(), model.uncorrected())
+    prove every counts in tally(model.uncorrected(), results).values() {
+      counts.finding(corrected(model, first).correction(counts.site), max_error).status
+        is not :biased
+    } by {
+      one_correction_is_enough(counts, model.correction(counts.site), max_error)
+    }
+  }
 }

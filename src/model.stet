@@ -50,6 +50,7 @@ pub fn Model.encode(self) -> Text {
   // Not a digit is lost, so a saved model gives the answers that the fitted one would.
   claim json.try_decode<Model>(result) is some(saved) and identical(saved, self)
 
+  proof maps_go_by_entries()
   json.encode(self)
 }
 
@@ -135,6 +136,8 @@ pub fn Model.judge(self, preprocessor: Preprocessor, scans: [Scan]) -> Verdict {
 
   @limits.judge(scans.map(scan => @read(preprocessor, scan.absorbances)))
 }
+
+pub fn Model.uncorrected(self) -> Model { Model { ..self, corrections: Map() } }
 
 pub fn Model.correction(self, site: Str) -> Correction {
   @corrections.get(spectra.name_key(site)) else 0.0

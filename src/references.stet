@@ -33,6 +33,9 @@ spec fn Reference.is_made_from(self, sample: Sample, preprocessor: Preprocessor)
 
 pub fn prepare(samples: Samples, preprocessor: Preprocessor) -> References {
   claim if succeeds { result.all.size == samples.by_name.size }
+  claim if succeeds {
+    every name, _ in samples.by_name { result.all.any(reference => reference.name == name) }
+  }
 
   // Nothing of one sample goes into another's reference, so nothing crosses a split that way.
   claim if succeeds {
