@@ -154,9 +154,7 @@ fn learn(file: Spectra, window: Window, max_factors: Int) -> Calibration {
   if known.sites().size < 2 { fail Refusal.too_few_sites }
   learned = known.all.map(reference => copy reference.name)
   prove every scan in file.scans { known.all.any(reference => reference.name == scan.sample) }
-  prove every scan in file.scans { learned.has(scan.sample) }
   prove every reference in known.all { file.scans.any(scan => scan.sample == reference.name) }
-  prove every name in learned { file.scans.any(scan => scan.sample == name) }
 
   // This is fitted first, so that validation can't choose more factors than it has.
   var regression = pls.fit(

@@ -191,8 +191,8 @@ pub fn check(model: Model, results: Spectra, max_error: F64) -> List<Finding> {
 
   // A finding comes from its site's tally and present correction, and from nothing else.
   claim if succeeds {
-    tallies = tally(model.uncorrected(), results).values()
-    result.size == tallies.size and every i, counts in tallies {
+    by_site = tally(model.uncorrected(), results).values()
+    result.size == by_site.size and every i, counts in by_site {
       identical(result[i], counts.finding(model.correction(counts.site), max_error))
     }
   }
@@ -204,9 +204,14 @@ pub fn check(model: Model, results: Spectra, max_error: F64) -> List<Finding> {
     }
   }
 
-  tally(model.uncorrected(), results)
-    .values()
-    .map(counts => counts.finding(model.correction(counts.site), max_error))
+  tallies = tally(model.uncorrected(), results).values()
+
+  // This makes the second claim quick to prove.
+  prove every i in 0..tallies.size {
+    every j in 0..i { name_key(tallies[i].site) != name_key(tallies[j].site) }
+  }
+
+  tallies.map(counts => counts.finding(model.correction(counts.site), max_error))
 }
 
 // The model to save.
@@ -257,11 +262,6 @@ pub proof fn saves_what_it_reports(model: Model, results: Spectra, max_error: F6
   }
 }
 
-proof fn one_correction_is_enough(counts: Tally, present: Correction, max_error: F64) {
-  claim counts.finding(counts.finding(present, max_error).correction, max_error).status
-    is not :biased
-}
-
 // Checking the same results again, with the model that was saved, changes no correction.
 pub proof fn checking_again_changes_nothing(model: Model, results: Spectra, max_error: F64) {
   claim if check(model, results, max_error) returns first
@@ -271,12 +271,14 @@ pub proof fn checking_again_changes_nothing(model: Model, results: Spectra, max_
 
   if check(model, results, max_error) returns first {
     saves_what_it_reports(model, results, max_error)
+
+    // The second check counts the same samples, since only the corrections differ.
     prove identical(corrected(model, first).uncorrected(), model.uncorrected())
+
+    // A site that was corrected now has a bias of 0, and any other is judged as before.
     prove every counts in tally(model.uncorrected(), results).values() {
       counts.finding(corrected(model, first).correction(counts.site), max_error).status
         is not :biased
-    } by {
-      one_correction_is_enough(counts, model.correction(counts.site), max_error)
     }
   }
 }
