@@ -1,5 +1,5 @@
 #!/usr/bin/env python3
-"""Works out the examples' errors, factors and answers another way, and compares the built program's."""
+"""Works out the examples' errors, answers and corrections another way, and compares the program's."""
 
 import csv
 import os
@@ -112,7 +112,7 @@ _, distances, residuals = zip(*(model.read(scan, chosen) for s in known for scan
 proteins = [s["protein"] for s in known]
 
 
-def answer(name, scans):
+def figure(scans):
     estimates, far, unexplained = zip(*(model.read(scan, chosen) for scan in scans))
     protein = fmean(estimates)
     is_familiar = (
@@ -121,7 +121,13 @@ def answer(name, scans):
         and all(abs(estimate - protein) <= 3 * errors[chosen] for estimate in estimates)
         and min(proteins) <= protein <= max(proteins)
     )
-    outcome = ["estimate", f"{protein:.2f}"] if is_familiar else ["laboratory", ""]
+    return protein if is_familiar else None
+
+
+def answer(name, scans, correction=0):
+    protein = figure(scans)
+    is_paid = protein is not None and min(proteins) <= protein + correction <= max(proteins)
+    outcome = ["estimate", f"{protein + correction:.2f}"] if is_paid else ["laboratory", ""]
     return [name, str(len(scans)), *outcome]
 
 
@@ -129,3 +135,52 @@ for file in "loads.csv", "calibration.csv":
     expected = [answer(name, s["scans"]) for name, s in read_samples(file).items()]
     actual = [row[:4] for row in csv.reader(run("predict", "model.json", EXAMPLES / file)[1:])]
     assert actual == expected, f"{file}: expected {expected}, but got {actual}"
+
+
+def points(number):
+    return f"{number:.3f}".replace("-0.000", "0.000")
+
+
+def finding(site, samples, present):
+    """Returns the site's row, and its correction. Every example site has two samples to compare."""
+    new = {name: s for name, s in samples.items() if name not in learned}
+    differences = {
+        name: figure(s["scans"]) + present - s["protein"]
+        for name, s in new.items()
+        if figure(s["scans"]) is not None
+    }
+    count, bias, spread = len(differences), fmean(differences.values()), stdev(differences.values())
+    correction, recheck = present, ""
+    if count < 5:
+        status = "too few"
+    elif spread > 0.4:
+        status, recheck = "erratic", max(differences, key=lambda n: abs(differences[n] - bias))
+    elif abs(bias) <= max(0.1, 3 * spread / count**0.5):
+        status = "ok"
+    elif abs(present - bias) > 1:
+        status = "service"
+    else:
+        status, correction = "biased", present - bias
+    counts = [str(n) for n in (len(samples) - len(new), len(new) - count, count)]
+    row = [site, *counts, points(bias), points(spread), status, points(correction), recheck]
+    return row, correction
+
+
+learned, results, by_site = read_samples("calibration.csv"), read_samples("results.csv"), {}
+for name, s in results.items():
+    by_site.setdefault(s["site"], {})[name] = s
+
+# The second round starts from the corrections that the first saved.
+corrections = dict.fromkeys(by_site, 0)
+for _ in range(2):
+    expected = []
+    for site, samples in by_site.items():
+        row, corrections[site] = finding(site, samples, corrections[site])
+        expected.append(row)
+    printed = run("check", "model.json", EXAMPLES / "results.csv", "--out", "model.json")
+    assert list(csv.reader(printed[1:])) == expected, f"expected {expected}, but got {printed}"
+
+assert any(corrections.values())
+expected = [answer(name, s["scans"], corrections[s["site"]]) for name, s in results.items()]
+actual = [row[:4] for row in csv.reader(run("predict", "model.json", EXAMPLES / "results.csv")[1:])]
+assert actual == expected, f"expected {expected}, but got {actual}"

@@ -1,6 +1,6 @@
 #!/bin/sh
 # Times the built program on a large calibration: 4,000 samples from 20 sites, each scanned twice at
-# 700 wavelengths. The samples are then read back as loads.
+# 700 wavelengths. The samples are then read back as loads, and checked under new names.
 set -eu
 
 awk -v samples=4000 -v sites=20 -v width=700 'BEGIN {
@@ -35,3 +35,16 @@ echo "fitting and reading 8,000 scans took $(( $(date +%s) - start )) s"
 grep -q '^Error at held-out sites: 0\.0' report
 [ "$(wc -l < answers)" -eq 4001 ]
 [ "$(grep -c ,estimate, answers)" -ge 3800 ]
+
+# The laboratory finds half a point more at one site than its instrument does.
+awk -F, -v OFS=, 'NR > 1 { $1 = "later-" $1; if ($2 == "site7") $3 += 0.5 } 1' spectra.csv > results.csv
+
+start=$(date +%s)
+"$PROGRAM" check model.json results.csv --out model.json > findings
+"$PROGRAM" predict model.json spectra.csv > answers
+echo "checking and reading them again took $(( $(date +%s) - start )) s"
+
+[ "$(grep -c ,ok,0.000, findings)" -eq 19 ]
+grep -Eq '^site7,0,.*,biased,0\.(49|50)' findings
+[ "$(grep -c 'site correction' answers)" -ge 160 ]
+[ "$(grep -c 'site correction' answers)" -le 200 ]
