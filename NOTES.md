@@ -6,6 +6,9 @@
   held-out error, and exits with 0, as the ticket asks.
 - **Should results with no samples be refused?** They are, since a calibration with none is, and an
   empty report could pass for a good one.
+- **Will two people ever save to one model at the same time?** It's assumed not, so nothing is locked.
+  If two runs of `check` overlap, or one overlaps a `fit`, the model is whole, but it's the last to be
+  saved, and the other run's corrections or new fit are lost.
 
 ## Rules that must always hold
 1. Repeat scans of one sample are never split between training and testing.

@@ -1,11 +1,13 @@
 # Grain protein calibration
 
 `protein` learns to read wheat protein from near-infrared spectra by partial least squares. It gives
-each new load an estimate, or asks for a laboratory test.
+each new load an estimate, or asks for a laboratory test. Later results can be used to check the model,
+and to correct sites whose instruments have drifted.
 
     stet build -o tmp/protein
     tmp/protein fit examples/calibration.csv --out tmp/model.json
     tmp/protein predict tmp/model.json examples/loads.csv
+    tmp/protein check tmp/model.json examples/results.csv --out tmp/corrected.json
 
 `fit` prints its error at held-out sites, by the number of factors and by site, and names any samples
 to recheck. Read that before you pay by the model. If the error is above `--max-error` (0.4 points of
@@ -19,22 +21,68 @@ protein by default), it saves nothing, and gives just the error and any misread 
     truck-4,1,laboratory,,spectrum is too far from the calibration samples
     truck-5,1,laboratory,,protein is outside the calibrated range
 
-The exit code is 0 if every load was answered, even with a laboratory request, 1 if a file's contents
-were refused, and 2 for a bad command line or a file that can't be read or written. If `fit`
-exits with 1 or 2, `--out` is as it was, even if the report was printed. It exits with 3 if the disk
-failed so late in the save that the new model may be in place. Fit again once the disk is sound.
+The exit code is 0 if the command did its job, even with a laboratory request or a site that needs
+service, 1 if a file's contents were refused, and 2 for a bad command line or a file that can't be read
+or written. If `fit` or `check` exits with 1 or 2, `--out` is as it was, even if the report was printed.
+Either exits with 3 if the disk failed so late in the save that the new model may be in place. Run the
+same command again once the disk is sound.
 
 ## Input
 
-Both commands read CSV, with a row for each scan and a column of absorbances for each wavelength:
+All three commands read CSV, with a row for each scan and a column of absorbances for each wavelength:
 
     sample,site,protein,850,854,858,…
 
 Rows with the same `sample` are repeat scans. `protein` is the laboratory's percentage. Loads need no
 `site` or `protein`, and can come from standard input, as `-`. Their wavelengths must be exactly the
 model's, in the same order. A load's `protein` may hold any note, quoted as CSV requires, unless its
-quotes take in another whole row. Among loads, `North` and `north` are one site. `fit` refuses such
-notes and spellings, and one sample at two different sites refuses either kind of file.
+quotes take in another whole row. Among loads, `North` and `north` are one site. `fit` and `check`
+refuse such notes and spellings, and one sample at two different sites refuses any kind of file.
+
+## Checking a model, and correcting sites
+
+`check MODEL RESULTS [--out NEW] [--max-error POINTS]` compares the model's figures with later
+laboratory results. RESULTS is read as strictly as a calibration, but one site is enough and flat scans
+are allowed. Its wavelengths must be the model's. There's a row for each site:
+
+    site,learned,laboratory,compared,bias,spread,status,correction,recheck
+    Ashby,1,0,8,-0.442,0.108,biased,0.442,
+    Brook,0,1,6,-0.020,0.166,ok,0.000,
+    Crewe,0,0,6,-0.383,0.846,erratic,0.000,C103
+    Denby,0,0,2,0.032,0.075,too few,0.000,
+
+Each sample counts once, under the first that fits:
+- `learned`: the model was fitted on a sample of that name, in any spelling, from any site. Only the name
+  tells, so give new samples new names, and don't rename old ones.
+- `laboratory`: without corrections, the model gives it no figure.
+- `compared`: its difference is its uncorrected figure, plus its site's present correction, minus the
+  laboratory's result. `bias` is the differences' mean, and `spread` is their standard deviation.
+
+The status is the first that fits, judged before rounding:
+
+| Status | When |
+|-|-|
+| `too few` | Fewer than five are compared. |
+| `erratic` | The spread is above `--max-error` (0.4 by default). `recheck` names the first sample that's furthest from the bias. |
+| `ok` | The bias's size is at most 0.1, or at most 3 × spread / √compared. |
+| `service` | The present correction minus the bias is above 1 or below −1. |
+| `biased` | Otherwise. Only then does `correction` change, to the present one minus the bias. |
+
+Nothing is written without `--out`, which saves the same model with those corrections. Sites that aren't
+in RESULTS keep theirs. NEW may be MODEL, but never RESULTS. Run one save to a model at a time: if two
+overlap, the later one replaces the other's work.
+
+`predict` first judges a load without corrections, and a laboratory request stands. Then it adds the
+site's correction, and gives it as the reason, as in `site correction 0.442`. If the sum is outside the
+calibrated range, the load goes to the laboratory. **Once a model has any correction, loads need a
+site,** and one without goes to the laboratory with `site is missing`. A site with no correction is
+answered as usual, and so is a mistyped one.
+
+**Refitting drops the corrections,** since `fit` makes none. Check the new model against results that it
+wasn't fitted on.
+
+A model from before `check` existed doesn't name its samples, so `check` asks you to fit it again.
+`predict` still takes it. The older program refuses newer models.
 
 ## Method
 
@@ -89,7 +137,8 @@ Proved of `fit`:
   than `--max-factors`. Its limit on repeat scans is three times that same error.
 - No model is saved if that error is above `--max-error`. That an equal error passes is only tested.
 - A fit isn't refused for its wild samples if the others give no model by themselves.
-- The model keeps the wavelengths and the window that it was calibrated with.
+- The model keeps the wavelengths and the window that it was calibrated with, and the names of all its
+  samples and no others.
 - The only thing that's ever saved is a finished model, and its JSON reads back as exactly that model.
   It's saved to `--out`, and only after a check that this isn't the file of spectra.
 - Once the save has succeeded, `fit` doesn't fail.
@@ -101,11 +150,28 @@ Proved of `predict`:
 - No load's `protein` is passed on to the code that answers.
 - A load gets no figure if any of its scans is past the model's T² or Q limit, gave no reading, or is
   further from their mean than the model allows. A laboratory request has an empty protein cell.
-- A figure is the mean of the scans' estimates. Before it's rounded, it lies within the model's protein
-  range. A load that's within all of these limits does get one.
+- An uncorrected figure is the mean of the scans' estimates, and lies within the model's protein range.
+  A load that's within all of these limits does get one.
+- Corrections never change a laboratory request or its reason, or the answer at a site that has none.
+  A model with none changes no answer. With any, a load with no site gets no figure.
+- A corrected figure is the uncorrected one plus its own site's correction, and is given just if it's
+  within the protein range before rounding.
 
-The proofs start from the rows that were read, and end at each answer's cells. They don't say that
-a formula is right, or that a good file is accepted.
+Proved of `check`:
+- Results whose wavelength list differs from the model's are refused, and so is a model that doesn't name
+  its samples. Nothing is printed on standard output for a refused file.
+- No sample that the model names is compared, and only compared samples affect a bias or a correction.
+  Each is compared at its own site, by its uncorrected figure and its laboratory result. The counts add up
+  to the number of samples.
+- A correction changes only at a `biased` site, and then cancels the mean uncorrected error. That takes
+  five compared samples, a spread within `--max-error`, and a bias above both 0.1 and three standard errors.
+- The saved model differs only in those corrections, and has the one that's reported for each site. It's
+  saved only to `--out`, and only after a check that this isn't the file of results. With `--out`,
+  `check` succeeds just if the save does.
+- Checking the same results again, with the same limit and the corrected model, finds no site `biased`.
+
+The proofs start from the rows that were read, and end at each answer's cells or each site's numbers.
+They don't say that a formula is right, or that a good file is accepted.
 
 Only tested:
 - The arithmetic: scatter correction, smoothing, the regression, means, the held-out error, T² and Q,
@@ -117,16 +183,19 @@ Only tested:
 - Telling whether a model leaves Q anything to measure, and that no number escapes the check for NaN
   and infinities.
 - The report, and which samples it or a refusal names.
+- Which spellings are one name, when `check` looks for a learned sample or a site's correction is found.
+- That every other sample with a figure is compared, a site's spread and its exact status, which sample is
+  named for a recheck, and how these numbers and a load's correction are printed.
 - Reading the CSV, refusing two spellings of a name, and writing the answers' cells as rows.
 - That a note in a load's `protein`, or another spelling of its site, refuses no file and changes no answer.
 - That the commands hand the named files' contents to the proved code.
 - That a save that fails with exit code 2 leaves `--out` as it was, and that any failed or interrupted
-  `fit` leaves a whole model, the old or the new.
+  `fit` or `check` leaves a whole model, the old or the new.
 
-A model file's sizes are checked each time it's loaded, and so is each limit's range. That its numbers
-are finite is checked on every load, and that it leaves Q something to measure on every fit and every
-load. It's proved that these two checks are never skipped.
+A model file's sizes are checked each time it's loaded, and so is the range of each limit and
+correction. That its numbers are finite is checked on every load, and that it leaves Q something to
+measure on every fit and every load. It's proved that these two checks are never skipped.
 
-All test and example spectra are simulated, so the accuracy on real wheat is unmeasured. On four
-cores, 50,000 scans of 1,050 wavelengths from 60 sites took up to a minute and 2.8 GB to fit. A wild
-sample nearly doubles the time, and takes the memory to 4.2 GB.
+All test and example spectra are simulated, so the accuracy on real wheat is unmeasured. On four cores,
+50,000 scans of 1,050 wavelengths from 60 sites took up to a minute and 2.8 GB to fit. A wild sample
+nearly doubles the time, and takes the memory to 4.2 GB. Checking as many took under 3 s and 1.5 GB.
