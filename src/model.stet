@@ -137,7 +137,13 @@ pub fn Model.judge(self, preprocessor: Preprocessor, scans: [Scan]) -> Verdict {
   @limits.judge(scans.map(scan => @read(preprocessor, scan.absorbances)))
 }
 
-pub fn Model.uncorrected(self) -> Model { Model { ..self, corrections: Map() } }
+pub fn Model.uncorrected(self) -> Model {
+  // The claims of `drift.check` go by this copy, so it must lose nothing else.
+  claim result.corrections.is_empty()
+  claim identical(Model { ..result, corrections: @corrections }, self)
+
+  Model { ..self, corrections: Map() }
+}
 
 pub fn Model.correction(self, site: Str) -> Correction {
   @corrections.get(spectra.name_key(site)) else 0.0
