@@ -1,14 +1,10 @@
 # Notes
 
 ## Open questions
-- **Is rule 7 about `fit`'s `--max-error` alone?** It's taken to be. `check` has an option of that name,
-  but it limits a site's spread. So `check --out` saves a model that `fit` accepted, whatever its
-  held-out error, and exits with 0, as the ticket asks.
-- **Should results with no samples be refused?** They are, since a calibration with none is, and an
-  empty report could pass for a good one.
-- **Will two people ever save to one model at the same time?** It's assumed not, so nothing is locked.
-  If two runs of `check` overlap, or one overlaps a `fit`, the model is whole, but it's the last to be
-  saved, and the other run's corrections or new fit are lost.
+- **Does a `learned` sample take one of `--last`'s places?** It's taken not to. The ticket says "its N
+  latest samples", but a learned one would then push out a compared one, and so change a bias, against
+  rule 10. So a site is judged on its N latest samples that aren't learned. `learned` still counts those
+  among its N latest of any kind, so the three counts can add up to more than N.
 
 ## Rules that must always hold
 1. Repeat scans of one sample are never split between training and testing.
@@ -28,6 +24,10 @@
 10. No sample that the model was fitted on affects a bias or a correction.
 11. Checking the same results again, with the same options and the model just saved, changes no
     correction.
+12. Without `--last`, no sample is set aside.
+13. One site's samples never use up another site's places.
+14. In a file that's accepted, the spectrum and result of a sample that's set aside change nothing that's
+    printed or saved.
 
 ## Other rules
 - One bad row refuses the whole file, and the message gives its line. So does a column that isn't
@@ -41,7 +41,7 @@
 - A sample that's listed at two sites refuses the file. So does one whose site is blank on only some rows.
 - Every calibration row needs a site, a protein result and a spectrum that isn't flat. Repeat scans
   must give the same result. The rows that `check` reads may be flat, and need all the rest, even those
-  of a sample that isn't compared.
+  of a sample that isn't compared or is set aside.
 - A calibration's `protein` cell is above 0 and below 100.
 - Wavelengths must rise or fall from left to right, and may be unevenly spaced. They're compared as
   numbers, so 850 and 850.0 are the same.
@@ -58,6 +58,8 @@
 - `--max-error` is a finite number above 0. The chosen factors' unrounded error is compared with it after
   every other reason to refuse, and an equal error passes. It has no say in choosing the factors, or in
   the second fit without wild samples. `predict` doesn't apply it, and there's no fewest number of samples.
+- `check`'s `--max-error` limits only a site's spread, so it never stops `--out` from saving.
+- Results with no samples are refused.
 - `predict` and `check` refuse a model in which any number isn't finite, or a correction is outside −1 to 1.
 - A correction that's too small to print still counts as one, and its reason reads `site correction 0.000`.
   A laboratory request never mentions a correction.
