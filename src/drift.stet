@@ -1,13 +1,14 @@
 // Compares a model's figures with later laboratory results, and decides which sites to correct.
 
+import ./latest { Arrival }
 import ./model { Correction, Model }
 import ./preprocess { Preprocessor }
 import ./references
 import ./rows { mean, sum_of_squares }
-import ./samples { Sample }
+import ./samples { Sample, Samples }
 import ./spectra { Spectra, name_key }
 
-const fewest_compared = 5
+pub const fewest_compared = 5
 
 // A bias of this many points isn't worth correcting.
 const negligible_bias = 0.1
@@ -59,8 +60,21 @@ NoSamples is Shown {
   fn text(self) -> LogLine { "there are no samples" }
 }
 
+fn learned_keys(model: Model) -> Set<Text> { Set.of(model.learned.map(name => name_key(name))) }
+
+// Names the samples that aren't among the `last` of their site.
+fn too_early(model: Model, gathered: Samples, last: Int?) -> Set<Text> {
+  places = last else return Set()
+  learned = learned_keys(model)
+  arrivals = gathered.by_name.map((name, sample) => {
+    Arrival { sample: name, site: sample.site, is_learned: learned.has(name_key(name)) }
+  })
+
+  latest.set_aside(arrivals, places)
+}
+
 // The tallies are by the `name_key` of the site, in order of first appearance.
-fn tally(model: Model, results: Spectra) -> Map<Text, Tally> {
+fn tally(model: Model, results: Spectra, last: Int? = none) -> Map<Text, Tally> {
   claim if succeeds {
     every key, counts in result { key == name_key(counts.site) }
   }
@@ -85,20 +99,22 @@ fn tally(model: Model, results: Spectra) -> Map<Text, Tally> {
     }
   }
 
-  // Each sample counts once, however often it was scanned.
+  // Each sample counts once, however often it was scanned, unless it's set aside.
   claim if succeeds {
-    result.values().sum(counts => counts.total()) == samples.gather(results.scans).by_name.size
+    all = samples.gather(results.scans)
+    result.values().sum(counts => counts.total())
+      == all.by_name.keys().count(name => not too_early(model, all, last).has(name))
   }
 
   model.check_wavelengths(results.wavelengths)
   if results.scans.is_empty() { fail NoSamples {} }
 
   preprocessor = Preprocessor(model.wavelengths, model.window)
-  learned = Set.of(model.learned.map(name => name_key(name)))
+  learned = learned_keys(model)
   gathered = samples.gather(results.scans)
+  aside = too_early(model, gathered, last)
   var tallies = Map<Text, Tally>()
   for name, sample in gathered.by_name {
-    invariant tallies.values().sum(counts => counts.total()) + _rest.size() == gathered.by_name.size
     invariant every key, counts in tallies {
       every comparison in counts.compared {
         gathered.by_name.get(comparison.sample) is some(source)
@@ -107,8 +123,12 @@ fn tally(model: Model, results: Spectra) -> Map<Text, Tally> {
       }
     }
 
+    // A sample that's set aside can still refuse the file, and give its site its turn in the
+    // report.
     protein = references.laboratory_result(sample)
     edit counts = tallies.get_or_insert(name_key(sample.site), Tally { site: sample.site })
+    if aside.has(name) { continue }
+
     if learned.has(name_key(name)) {
       counts.learned += 1
     } else if model.judge(preprocessor, sample.scans) is :estimate(figure) {
@@ -185,13 +205,14 @@ fn is_acceptable(bias: F64, spread: F64, count: Size) -> Bool {
   bias.abs() <= negligible_bias or bias.abs() <= standard_errors * spread / F64(count).sqrt()
 }
 
-// Returns a finding for each site in the results, in order of first appearance.
-pub fn check(model: Model, results: Spectra, max_error: F64) -> List<Finding> {
+// Returns a finding for each site in the results, in order of first appearance. With `last`, each
+// is judged on that many of its latest samples.
+pub fn check(model: Model, results: Spectra, max_error: F64, last: Int? = none) -> List<Finding> {
   claim if results.wavelengths != model.wavelengths { fails }
 
   // A finding comes from its site's tally and present correction, and from nothing else.
   claim if succeeds {
-    by_site = tally(model.uncorrected(), results).values()
+    by_site = tally(model.uncorrected(), results, last).values()
     result.size == by_site.size and every i, counts in by_site {
       identical(result[i], counts.finding(model.correction(counts.site), max_error))
     }
@@ -204,7 +225,7 @@ pub fn check(model: Model, results: Spectra, max_error: F64) -> List<Finding> {
     }
   }
 
-  tallies = tally(model.uncorrected(), results).values()
+  tallies = tally(model.uncorrected(), results, last).values()
 
   // This makes the second claim quick to prove.
   prove every i in 0..tallies.size {
@@ -254,8 +275,8 @@ pub proof fn only_compared_samples_matter(a: Tally, b: Tally, present: Correctio
 }
 
 // Each site is saved with the correction that's reported for it.
-pub proof fn saves_what_it_reports(model: Model, results: Spectra, max_error: F64) {
-  claim if check(model, results, max_error) returns findings {
+pub proof fn saves_what_it_reports(model: Model, results: Spectra, max_error: F64, last: Int?) {
+  claim if check(model, results, max_error, last) returns findings {
     every finding in findings {
       identical(corrected(model, findings).correction(finding.site), finding.correction)
     }
@@ -263,20 +284,25 @@ pub proof fn saves_what_it_reports(model: Model, results: Spectra, max_error: F6
 }
 
 // Checking the same results again, with the model that was saved, changes no correction.
-pub proof fn checking_again_changes_nothing(model: Model, results: Spectra, max_error: F64) {
-  claim if check(model, results, max_error) returns first
-      and check(corrected(model, first), results, max_error) returns second {
+pub proof fn checking_again_changes_nothing(
+  model: Model,
+  results: Spectra,
+  max_error: F64,
+  last: Int?,
+) {
+  claim if check(model, results, max_error, last) returns first
+      and check(corrected(model, first), results, max_error, last) returns second {
     every finding in second { finding.status is not :biased }
   }
 
-  if check(model, results, max_error) returns first {
-    saves_what_it_reports(model, results, max_error)
+  if check(model, results, max_error, last) returns first {
+    saves_what_it_reports(model, results, max_error, last)
 
     // The second check counts the same samples, since only the corrections differ.
     prove identical(corrected(model, first).uncorrected(), model.uncorrected())
 
     // A site that was corrected now has a bias of 0, and any other is judged as before.
-    prove every counts in tally(model.uncorrected(), results).values() {
+    prove every counts in tally(model.uncorrected(), results, last).values() {
       counts.finding(corrected(model, first).correction(counts.site), max_error).status
         is not :biased
     }

@@ -27,16 +27,21 @@ data FitOptions {
 data CheckOptions {
   out: cli.File?,                           // where to save the model with its corrections
   max_error: MaxError = default_max_error,  // the largest spread to accept, in points of protein
+  last: Places?,                            // judge each site on its N latest samples
 }
 
 const default_max_error = 0.4
 
 type MaxFactors = Int where it >= 1
+type Places = Int where it >= drift.fewest_compared, "must be a whole number, 5 or more"
 type MaxError = F64 where 0.0 < it < F64.infinity(), "must be a finite number above 0"
 
 Command is cli.Cli
 FitOptions is cli.Cli { out as "-o --out MODEL", max_error as "--max-error POINTS" }
-CheckOptions is cli.Cli { out as "-o --out NEW", max_error as "--max-error POINTS" }
+
+CheckOptions is cli.Cli {
+  out as "-o --out NEW", max_error as "--max-error POINTS", last as "--last N"
+}
 
 // A file was read, but what it holds can't be used.
 data Refused { message: LogLine }
@@ -144,14 +149,16 @@ fn check(model_file: cli.File, input: cli.File, options: CheckOptions) {
   claim if fails Refused(_) { io.printed() is some(output) and output.is_empty() }
 
   // The model is one that `predict` would use, and it knows which samples it was fitted on.
-  claim before drift.check(used, _, _) {
+  claim before drift.check(used, _, _, _) {
     used.is_finite() and used.leaves_a_residual() and not used.learned.is_empty()
   }
 
   // An accepted file gets its report, and nothing else is printed.
   claim if succeeds {
-    any drift.check(_, _, max_error) returned findings {
-      max_error == options.max_error and io.printed() == report.findings_csv(findings).bytes
+    any drift.check(_, _, max_error, last) returned findings {
+      max_error == options.max_error
+        and last == options.last
+        and io.printed() == report.findings_csv(findings).bytes
     }
   }
 
@@ -164,7 +171,7 @@ fn check(model_file: cli.File, input: cli.File, options: CheckOptions) {
 
   // It's the model that was checked, with the corrections that were reported.
   claim before io.save(_, saved) {
-    any drift.check(used, _, _) returned findings {
+    any drift.check(used, _, _, _) returned findings {
       saved == drift.corrected(used, findings).encode().bytes
     }
   }
@@ -185,7 +192,7 @@ fn check(model_file: cli.File, input: cli.File, options: CheckOptions) {
   }
 
   contents = io.read(input.path())
-  findings = drift.check(fitted, spectra.parse(contents), options.max_error) catch e {
+  findings = drift.check(fitted, spectra.parse(contents), options.max_error, options.last) catch e {
     fail Refused { message: "{input}: {e}" }
   }
 

@@ -759,3 +759,142 @@ test "loads are answered by the old model or the new one while a check saves" wi
     scenarios.check_concurrent(checking, "predict model.json loads.csv")
   })
 }
+
+// North drifts late, and Hill's latest two get no figures. South's b4 is scanned three times, and
+// its b1 again on the last row.
+const season: [u8] = embed "../test/data/season.csv"
+
+// Rows to add to that: five from North, which has drifted back, and two from East.
+const season_added: [u8] = embed "../test/data/season_added.csv"
+
+// One load each from North, South and Hill.
+const season_loads: [u8] = embed "../test/data/season_loads.csv"
+
+fn with_season(scene: fn()) {
+  with_results(() => {
+    write_file("season.csv", season)
+    scene()
+  })
+}
+
+const whole_season = """
+  {findings_header}
+  East,0,0,7,0.305,0.750,erratic,0.000,c2
+  North,0,0,13,-0.145,0.251,ok,0.000,
+  South,0,0,6,0.195,0.269,ok,0.000,
+  Hill,0,2,5,0.402,0.034,biased,-0.402,
+  West,0,0,3,0.207,0.055,too few,0.000,
+
+  """
+
+const last_six = """
+  {findings_header}
+  East,0,0,6,0.351,0.811,erratic,0.000,c2
+  North,0,0,6,-0.355,0.222,biased,0.355,
+  South,0,0,6,0.195,0.269,ok,0.000,
+  Hill,0,2,4,0.398,0.038,too few,0.000,
+  West,0,0,3,0.207,0.055,too few,0.000,
+
+  """
+
+const last_five = """
+  {findings_header}
+  East,0,0,5,0.021,0.058,ok,0.000,
+  North,0,0,5,-0.444,0.052,biased,0.444,
+  South,0,0,5,0.304,0.043,biased,-0.304,
+  Hill,0,2,3,0.405,0.044,too few,0.000,
+  West,0,0,3,0.207,0.055,too few,0.000,
+
+  """
+
+test "--last judges each site on its latest samples, or on all if it has no more" with scenarios {
+  with_season(() => {
+    for (option, findings) in [
+      ("", whole_season),
+      ("--last {Int.max_value()}", whole_season),
+      ("--last 13", whole_season),
+      ("--last 6", last_six),
+      ("--last 5", last_five),
+    ] {
+      expect run_command("check model.json season.csv {option}")
+        == CommandResult { stdout: findings }
+    }
+  })
+}
+
+test "corrections from the latest samples are saved, and follow a growing file" with scenarios {
+  with_season(() => {
+    expect run_command("check model.json season.csv --last 5 --out corrected.json")
+      == CommandResult { stdout: last_five }
+    expect run_command("predict corrected.json -", input: season_loads) == CommandResult {
+      stdout: """
+        sample,scans,result,protein,reason
+        t1,1,estimate,11.89,site correction 0.444
+        t2,1,estimate,12.03,site correction -0.304
+        t3,1,estimate,11.42,
+
+        """,
+    }
+
+    write_file("longer.csv", concat([season, season_added]))
+    expect run_command("check corrected.json longer.csv --last 5") == CommandResult {
+      stdout: """
+        {findings_header}
+        East,0,0,5,-0.255,0.642,erratic,0.000,c9
+        North,0,0,5,0.270,0.034,biased,0.174,
+        South,0,0,5,0.000,0.043,ok,-0.304,
+        Hill,0,2,3,0.405,0.044,too few,0.000,
+        West,0,0,3,0.207,0.055,too few,0.000,
+
+        """,
+    }
+
+    // The model doesn't remember N.
+    expect run_command("check corrected.json season.csv").stdout.contains("\nNorth,0,0,13,")
+  })
+}
+
+test "the calibration's rows at the end of the results change only the learned counts"
+    with scenarios {
+  with_season(() => {
+    write_file("both.csv", concat([season, small.cut('\n').1 else panic("there are rows")]))
+    expect run_command("check model.json both.csv --last 5") == CommandResult {
+      stdout: last_five
+        .replace("East,0", "East,5")
+        .replace("North,0", "North,5")
+        .replace("South,0", "South,5"),
+    }
+  })
+}
+
+test "a bad row refuses the results even if its sample would be set aside" with scenarios {
+  (good, bad, reason) = each(
+    (
+      "a1,North,11.67,",
+      "a1,North,pending,",
+      "line 3: protein must be a percentage above 0 and below 100, and is pending",
+    ),
+    ("a1,North,11.67,", "a1,North,,", "line 3: a calibration scan needs a protein result"),
+    (
+      "b1,South,12.23,1.8736,",
+      "b1,South,12.24,1.8736,",
+      "line 40: sample b1 has another protein result on an earlier line",
+    ),
+  )
+
+  with_season(() => {
+    write_file("bad.csv", season.replace(good, bad))
+    expect run_command("check model.json bad.csv --last 5 -o m") == refused("bad.csv: {reason}")
+    expect read_file("m") is none
+  })
+}
+
+test "--last is a whole number, 5 or more" with scenarios {
+  with_season(() => {
+    for count in ["4", "0", "-5", "5.5", "1e1", "five", "inf", ""] {
+      result = run_command("check model.json season.csv -o m --last {count}")
+      expect result.exit_code == 2 and result.stdout == "" and result.stderr.contains("--last")
+      expect read_file("m") is none
+    }
+  })
+}
