@@ -1,3 +1,4 @@
+import random
 import ./pls { Factor, Regression }
 import ./spectra { BadFile }
 import ./verdict { Limits }
@@ -64,6 +65,29 @@ test "a correction has no say in which samples are compared" {
   var corrected = Model { ..uncorrected, corrections: Map.of_pairs([("north", correction)]) }
   corrected.regression.mean_protein = figure
   expect tally(corrected, results_of("A,North,15,{rising}")).values()[0].compared.size == compared
+}
+
+test "a sample takes one place, as late as its first row, and keeps all its scans" {
+  results = results_of("""
+    A,South,11,{rising}
+    B,North,11,{rising}
+    C,North,11.5,{rising}
+    D,South,11,{rising}
+    E,South,12.25,{rising}
+    E,South,12.25,{rising}
+    F,North,11,{rising}
+    D,South,11,{falling}
+    A,South,11,{rising}
+    B,North,11,{flat}
+    """)
+
+  expect tally(uncorrected, results, 2).values() == [
+    Tally { site: "South", laboratory: 1, compared: [Comparison { sample: "E", error: -0.25 }] },
+    Tally {
+      site: "North",
+      compared: [Comparison { sample: "C", error: 0.5 }, Comparison { sample: "F", error: 1.0 }],
+    },
+  ]
 }
 
 test "results are read as strictly as a calibration, even a sample that isn't compared" {
@@ -233,11 +257,13 @@ test "the statuses and the saved corrections agree with a plain version" (season
   expect Model { ..after, corrections: before.corrections } == before
 }
 
-test "checking the same results again changes no correction" (seasons: Seasons) {
+test "checking the same results again changes no correction" (seasons: Seasons, places: Places) {
   results = file_of(rows_of(seasons))
   first = model_for(seasons)
-  saved = model.decode(corrected(first, check(first, results, 0.25)).encode())
-  expect corrected(saved, check(saved, results, 0.25)) == saved
+  for last in [none, some(Int(places))] {
+    saved = model.decode(corrected(first, check(first, results, 0.25, last)).encode())
+    expect corrected(saved, check(saved, results, 0.25, last)) == saved
+  }
 }
 
 test "a learned sample's result affects nothing" (seasons: Seasons, protein: spectra.Protein) {
@@ -245,4 +271,63 @@ test "a learned sample's result affects nothing" (seasons: Seasons, protein: spe
   changed = all.map(row => if row.shape is :known { Row { ..row, protein } } else { copy row })
   used = model_for(seasons)
   expect check(used, file_of(changed), 0.25) == check(used, file_of(all), 0.25)
+}
+
+type Places = Int where 5 <= it <= 12
+type Rescans = List<Size> where it.size <= 4
+
+// The sites' samples are shuffled together, and some are scanned again at the end of the file.
+data Harvest { seasons: Seasons, seed: u32, rescans: Rescans, last: Places }
+
+fn Harvest.samples(self) -> List<Row> {
+  var all = rows_of(@seasons), rng = random.new(@seed)
+  rng.shuffle(edit all)
+  all
+}
+
+fn Harvest.check(self, all: [Row], last: Int?) -> List<Finding> {
+  repeats = @rescans.map(at => copy all[at % all.size])
+  check(model_for(@seasons), file_of(all + repeats), 0.25, last)
+}
+
+// Trims each site's samples by hand.
+fn plain_latest(all: [Row], last: Size) -> List<Row> {
+  var kept = List<Row>()
+  for _, own in all.group_by(row => copy row.site) {
+    kept.append(own.last_items(last).filter(row => row.shape is :known))
+    kept.extend(own.filter(row => row.shape is not :known).last_items(last))
+  }
+
+  kept
+}
+
+test "the latest samples give what a file trimmed by hand does" (harvest: Harvest) {
+  all = harvest.samples()
+  expect harvest.check(all, harvest.last) == harvest.check(plain_latest(all, harvest.last), none)
+}
+
+test "a site is judged as if the file had no other" (harvest: Harvest) {
+  all = harvest.samples()
+  for finding in harvest.check(all, harvest.last) {
+    expect harvest.check(all.filter(row => row.site == finding.site), harvest.last) == [finding]
+  }
+}
+
+test "the spectrum and result of a sample that's set aside affect nothing" (
+  harvest: Harvest,
+  protein: spectra.Protein,
+  shape: Shape,
+) {
+  all = harvest.samples()
+  kept = plain_latest(all, harvest.last)
+  changed = all.map(row => if kept.has(row) { copy row } else { Row { ..row, protein, shape } })
+  expect harvest.check(changed, harvest.last) == harvest.check(all, harvest.last)
+}
+
+test "taking out the learned samples changes only their count" (harvest: Harvest) {
+  all = harvest.samples()
+  with_learned = harvest.check(all, harvest.last)
+  for finding in harvest.check(all.filter(row => row.shape is not :known), harvest.last) {
+    expect with_learned.any(other => Finding { ..other, learned: 0 } == finding)
+  }
 }

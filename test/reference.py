@@ -170,14 +170,23 @@ learned, results, by_site = read_samples("calibration.csv"), read_samples("resul
 for name, s in results.items():
     by_site.setdefault(s["site"], {})[name] = s
 
-# The second round starts from the corrections that the first saved.
+
+def latest(samples, last):
+    """A learned sample takes no place from the others."""
+    new = [name for name in samples if name not in learned]
+    return {name: s for name, s in samples.items() if name in list(samples)[-last:] + new[-last:]}
+
+
+# Each round starts from the corrections that the one before it saved.
 corrections = dict.fromkeys(by_site, 0)
-for _ in range(2):
+for last in None, None, 5, 8:
     expected = []
     for site, samples in by_site.items():
-        row, corrections[site] = finding(site, samples, corrections[site])
+        judged = latest(samples, last) if last else samples
+        row, corrections[site] = finding(site, judged, corrections[site])
         expected.append(row)
-    printed = run("check", "model.json", EXAMPLES / "results.csv", "--out", "model.json")
+    options = ["--out", "model.json"] + (["--last", str(last)] if last else [])
+    printed = run("check", "model.json", EXAMPLES / "results.csv", *options)
     assert list(csv.reader(printed[1:])) == expected, f"expected {expected}, but got {printed}"
 
 assert any(corrections.values())

@@ -48,3 +48,13 @@ echo "checking and reading them again took $(( $(date +%s) - start )) s"
 grep -Eq '^site7,0,.*,biased,0\.(49|50)' findings
 [ "$(grep -c 'site correction' answers)" -ge 160 ]
 [ "$(grep -c 'site correction' answers)" -le 200 ]
+
+# Late in the season, another site drifts. That's 20 of its 200 samples, which the others hide.
+awk -F, -v OFS=, 'NR > 7201 && $2 == "site3" { $3 += 0.5 } 1' results.csv > season.csv
+"$PROGRAM" check model.json season.csv > findings
+[ "$(grep -c ,ok, findings)" -eq 20 ]
+
+"$PROGRAM" check model.json season.csv --last 20 > findings
+[ "$(awk -F, '$3 + $4 == 20' findings | wc -l)" -eq 20 ]
+[ "$(grep -c ,ok, findings)" -eq 19 ]
+grep -Eq '^site3,0,.*,biased,0\.(49|50)' findings
