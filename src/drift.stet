@@ -62,13 +62,72 @@ NoSamples is Shown {
 
 fn learned_keys(model: Model) -> Set<Text> { Set.of(model.learned.map(name => name_key(name))) }
 
+spec fn is_learned(model: Model, name: Str) -> Bool {
+  any learned in model.learned { name_key(learned) == name_key(name) }
+}
+
+// Only samples of its own site compete with a sample, and learned ones only if it's learned too.
+spec fn rivals_among(
+  model: Model,
+  own: MapEntry<Text, Sample>,
+  others: [MapEntry<Text, Sample>],
+) -> Int {
+  others.count(other => {
+    other.value.site == own.value.site
+      and (is_learned(model, own.key) or not is_learned(model, other.key))
+  })
+}
+
+proof fn same_rivals(
+  model: Model,
+  entries: [MapEntry<Text, Sample>],
+  arrivals: [Arrival],
+  at: Int,
+  start: Int,
+) {
+  require 0 <= at < start <= entries.size, arrivals.size == entries.size
+  require every i, entry in entries {
+    arrivals[i].site == entry.value.site and arrivals[i].is_learned == is_learned(model, entry.key)
+  }
+
+  claim latest.rivals_among(arrivals[at], arrivals[start..])
+    == rivals_among(model, entries[at], entries[start..])
+  decreases entries.size - start
+
+  if start < entries.size { same_rivals(model, entries, arrivals, at, start + 1) }
+}
+
 // Names the samples that aren't among the `last` of their site.
 fn too_early(model: Model, gathered: Samples, last: Int?) -> Set<Text> {
+  claim if last is none { result.is_empty() }
+
+  // A sample is set aside just if its later rivals fill the places.
+  claim if last is some(places) {
+    entries = gathered.by_name.entry_list()
+    every at, own in entries {
+      result.has(own.key) == (rivals_among(model, own, entries[at + 1..]) >= places)
+    }
+  }
+
   places = last else return Set()
   learned = learned_keys(model)
   arrivals = gathered.by_name.map((name, sample) => {
     Arrival { sample: name, site: sample.site, is_learned: learned.has(name_key(name)) }
   })
+
+  spec entries = gathered.by_name.entry_list()
+  prove every at, own in entries {
+    arrivals[at].sample == own.key
+      and arrivals[at].site == own.value.site
+      and arrivals[at].is_learned == is_learned(model, own.key)
+  }
+
+  prove every at, own in entries {
+    latest.rivals_among(arrivals[at], arrivals[at + 1..])
+      == rivals_among(model, own, entries[at + 1..])
+  } by {
+    same_rivals(model, entries, arrivals, at, at + 1)
+  }
 
   latest.set_aside(arrivals, places)
 }
@@ -99,11 +158,25 @@ fn tally(model: Model, results: Spectra, last: Int? = none) -> Map<Text, Tally> 
     }
   }
 
+  // No sample that's set aside is compared.
+  claim if succeeds {
+    aside = too_early(model, samples.gather(results.scans), last)
+    every _, counts in result {
+      every comparison in counts.compared { not aside.has(comparison.sample) }
+    }
+  }
+
+  // Whether it's set aside or not, no row is accepted without a site and a result.
+  claim if succeeds {
+    every scan in results.scans { scan.site != "" and scan.protein is not none }
+  }
+
   // Each sample counts once, however often it was scanned, unless it's set aside.
   claim if succeeds {
     all = samples.gather(results.scans)
+    aside = too_early(model, all, last)
     result.values().sum(counts => counts.total())
-      == all.by_name.keys().count(name => not too_early(model, all, last).has(name))
+      == all.by_name.entry_list().count(entry => not aside.has(entry.key))
   }
 
   model.check_wavelengths(results.wavelengths)
@@ -115,6 +188,14 @@ fn tally(model: Model, results: Spectra, last: Int? = none) -> Map<Text, Tally> 
   aside = too_early(model, gathered, last)
   var tallies = Map<Text, Tally>()
   for name, sample in gathered.by_name {
+    invariant tallies.values().sum(counts => counts.total())
+        + _rest.entry_list().count(entry => not aside.has(entry.key))
+      == gathered.by_name.entry_list().count(entry => not aside.has(entry.key))
+    invariant every done, source in gathered.by_name {
+      _rest.has(done)
+        or (source.site != "" and every scan in source.scans { scan.protein is not none })
+    }
+
     invariant every key, counts in tallies {
       every comparison in counts.compared {
         gathered.by_name.get(comparison.sample) is some(source)
