@@ -78,6 +78,7 @@ spec fn rivals_among(
   })
 }
 
+// From `start` on, a sample has as many rivals among the arrivals as among the samples themselves.
 proof fn same_rivals(
   model: Model,
   entries: [MapEntry<Text, Sample>],
@@ -115,6 +116,7 @@ fn too_early(model: Model, gathered: Samples, last: Int?) -> Set<Text> {
     Arrival { sample: name, site: sample.site, is_learned: learned.has(name_key(name)) }
   })
 
+  // These carry the claims of `set_aside` from the arrivals back to the samples.
   spec entries = gathered.by_name.entry_list()
   prove every at, own in entries {
     arrivals[at].sample == own.key
@@ -204,8 +206,7 @@ fn tally(model: Model, results: Spectra, last: Int? = none) -> Map<Text, Tally> 
       }
     }
 
-    // A sample that's set aside can still refuse the file, and give its site its turn in the
-    // report.
+    // A sample that's set aside can still refuse the file, and still sets the sites' order.
     protein = references.laboratory_result(sample)
     edit counts = tallies.get_or_insert(name_key(sample.site), Tally { site: sample.site })
     if aside.has(name) { continue }
