@@ -60,6 +60,7 @@
   the second fit without wild samples. `predict` doesn't apply it, and there's no fewest number of samples.
 - `check`'s `--max-error` limits only a site's spread, so it never stops `--out` from saving.
 - Results with no samples are refused.
+- `--last` is read like the other whole-number options, so `5.0` and a number above 2^63 − 1 exit with 2.
 - `predict` and `check` refuse a model in which any number isn't finite, or a correction is outside −1 to 1.
 - A correction that's too small to print still counts as one, and its reason reads `site correction 0.000`.
   A laboratory request never mentions a correction.

@@ -41,7 +41,7 @@ refuse such notes and spellings, and one sample at two different sites refuses a
 
 ## Checking a model, and correcting sites
 
-`check MODEL RESULTS [--out NEW] [--max-error POINTS]` compares the model's figures with later
+`check MODEL RESULTS [--out NEW] [--max-error POINTS] [--last N]` compares the model's figures with later
 laboratory results. RESULTS is read as strictly as a calibration, but one site is enough and flat scans
 are allowed. Its wavelengths must be the model's. There's a row for each site:
 
@@ -51,7 +51,7 @@ are allowed. Its wavelengths must be the model's. There's a row for each site:
     Crewe,0,0,6,-0.383,0.846,erratic,0.000,C103
     Denby,0,0,2,0.032,0.075,too few,0.000,
 
-Each sample counts once, under the first that fits:
+Unless `--last` sets it aside, each sample counts once, under the first that fits:
 - `learned`: the model was fitted on a sample of that name, in any spelling, from any site. Only the name
   tells, so give new samples new names, and don't rename old ones.
 - `laboratory`: without corrections, the model gives it no figure.
@@ -83,6 +83,24 @@ wasn't fitted on.
 
 A model from before `check` existed doesn't name its samples, so `check` asks you to fit it again.
 `predict` still takes it. The older program refuses newer models.
+
+### Judging each site on its latest results
+
+In a file that grows all season, early results can hide a late drift. `--last N`, where N is a whole
+number, 5 or more, judges each site on its N latest samples, or on all if it has no more. Its earlier
+ones are set aside, and are in none of the counts. The model doesn't remember N, so give it every time.
+
+**RESULTS must run from oldest to newest, since only the rows' order tells which are latest.** Add new
+rows at the end, and don't sort the file.
+
+- A sample takes one place, however often it was scanned. Its first row says how late it is, and all its
+  scans stay with it.
+- A `laboratory` sample takes a place too. So a site whose latest scans get no figures shows `too few`,
+  and keeps its present correction. With `--last 5`, one such sample is enough for that.
+- A `learned` sample takes no place from the others, since it mustn't affect a bias. It's counted if it's
+  among its site's N latest samples of any kind, so the three counts can add up to more than N.
+- Sites keep their order of first appearance in the whole file, and a bad row refuses the file even if
+  its sample would be set aside.
 
 ## Method
 
@@ -162,13 +180,17 @@ Proved of `check`:
   its samples. Nothing is printed on standard output for a refused file.
 - No sample that the model names is compared, and only compared samples affect a bias or a correction.
   Each is compared at its own site, by its uncorrected figure and its laboratory result. The counts add up
-  to the number of samples.
+  to the number of samples that aren't set aside.
+- Without `--last`, no sample is set aside. With it, one is set aside just if its own site has N later
+  samples, of which learned ones count only if it's learned too. So no other site has a say in that, and
+  nor does any spectrum or result. That a sample's first row says how late it is, is only tested.
+- No sample that's set aside is compared, and its rows still need a site and a result.
 - A correction changes only at a `biased` site, and then cancels the mean uncorrected error. That takes
   five compared samples, a spread within `--max-error`, and a bias above both 0.1 and three standard errors.
 - The saved model differs only in those corrections, and has the one that's reported for each site. It's
   saved only to `--out`, and only after a check that this isn't the file of results. With `--out`,
   `check` succeeds just if the save does.
-- Checking the same results again, with the same limit and the corrected model, finds no site `biased`.
+- Checking the same results again, with the same options and the corrected model, finds no site `biased`.
 
 The proofs start from the rows that were read, and end at each answer's cells or each site's numbers.
 They don't say that a formula is right, or that a good file is accepted.
@@ -186,6 +208,8 @@ Only tested:
 - Which spellings are one name, when `check` looks for a learned sample or a site's correction is found.
 - That every other sample with a figure is compared, a site's spread and its exact status, which sample is
   named for a recheck, and how these numbers and a load's correction are printed.
+- That `--last` gives the findings of a file trimmed by hand, with the sites in the whole file's order,
+  and that a set-aside sample's spectrum and result change none of the counts.
 - Reading the CSV, refusing two spellings of a name, and writing the answers' cells as rows.
 - That a note in a load's `protein`, or another spelling of its site, refuses no file and changes no answer.
 - That the commands hand the named files' contents to the proved code.
@@ -198,4 +222,5 @@ measure on every fit and every load. It's proved that these two checks are never
 
 All test and example spectra are simulated, so the accuracy on real wheat is unmeasured. On four cores,
 50,000 scans of 1,050 wavelengths from 60 sites took up to a minute and 2.8 GB to fit. A wild sample
-nearly doubles the time, and takes the memory to 4.2 GB. Checking as many took under 3 s and 1.5 GB.
+nearly doubles the time, and takes the memory to 4.2 GB. Checking as many took under 3 s and 1.5 GB,
+with or without `--last`.
