@@ -147,78 +147,82 @@ and come from different sites, since each then looks usual beside the others.
 
 ## What's proved, and what's tested
 
+The proofs start from the rows and the model as they were read, and end before the answers are printed.
+They don't say that a formula is right, or that a good file is accepted. **Reading is only tested, and has
+known bugs:** a second header among loads isn't checked against the model's wavelengths, ditto marks (`"`)
+for a name can swallow a row, and a Turkish name in capitals can count as another name. See REVIEWS.md.
+
 Proved of `fit`:
 - All scans with one sample name are kept together, and nothing of another sample is mixed in.
 - Every sample is tested, by a fit to all the other sites' samples and nothing else. So no sample or
   site is on both sides.
 - The model has the fewest factors whose held-out error is within 5% of the best one tried, and no more
-  than `--max-factors`. Its limit on repeat scans is three times that same error.
+  than `--max-factors`. Its limit on repeat scans is three times its held-out error.
 - No model is saved if that error is above `--max-error`. That an equal error passes is only tested.
 - A fit isn't refused for its wild samples if the others give no model by themselves.
 - The model keeps the wavelengths and the window that it was calibrated with, and the names of all its
   samples and no others.
-- The only thing that's ever saved is a finished model, and its JSON reads back as exactly that model.
-  It's saved to `--out`, and only after a check that this isn't the file of spectra.
-- Once the save has succeeded, `fit` doesn't fail.
+- Only a finished model is saved, and no digit of it is lost. It's saved to `--out`, after a check that
+  this isn't the file of spectra. Once the save has succeeded, `fit` doesn't fail.
 
 Proved of `predict`:
-- Loads whose wavelength list differs from the model's are refused, and nothing is printed on standard
-  output for a refused file.
-- In a file that's accepted, every load gets exactly one answer, from its own rows alone.
+- A file is refused if the wavelengths in its first row differ from the model's. Nothing is printed on
+  standard output for a refused file.
+- In a file that's accepted, every load that was read gets exactly one answer, from its own rows alone.
 - No load's `protein` is passed on to the code that answers.
-- A load gets no figure if any of its scans is past the model's T² or Q limit, gave no reading, or is
-  further from their mean than the model allows. A laboratory request has an empty protein cell.
-- An uncorrected figure is the mean of the scans' estimates, and lies within the model's protein range.
-  A load that's within all of these limits does get one.
+- A load gets no figure if any of its scans gives no reading, is past the model's T² or Q limit, or is
+  too far from the mean of its scans. A laboratory request has an empty protein cell.
+- Before corrections, any other load's figure is the mean of its scans' estimates. It's given if it's
+  within the model's protein range, and never otherwise.
+- A corrected figure is the uncorrected one plus its own site's correction. It too is given if it's within
+  that range before rounding, and never otherwise.
 - Corrections never change a laboratory request or its reason, or the answer at a site that has none.
-  A model with none changes no answer. With any, a load with no site gets no figure.
-- A corrected figure is the uncorrected one plus its own site's correction, and is given just if it's
-  within the protein range before rounding.
+  Once a model has any correction, a load with no site gets no figure. Until then, it needs none.
 
 Proved of `check`:
 - Results whose wavelength list differs from the model's are refused, and so is a model that doesn't name
   its samples. Nothing is printed on standard output for a refused file.
-- No sample that the model names is compared, and only compared samples affect a bias or a correction.
-  Each is compared at its own site, by its uncorrected figure and its laboratory result. The counts add up
-  to the number of samples that aren't set aside.
-- Without `--last`, no sample is set aside. With it, one is set aside just if its own site has N later
-  samples, of which learned ones count only if it's learned too. So no other site has a say in that, and
-  nor does any spectrum or result. That a sample's first row says how late it is, is only tested.
-- No sample that's set aside is compared, and its rows still need a site and a result.
-- A correction changes only at a `biased` site, and then cancels the mean uncorrected error. That takes
-  five compared samples, a spread within `--max-error`, and a bias above both 0.1 and three standard errors.
+- No sample that the model was fitted on is compared, and nor is one that's set aside.
+- A site's bias and new correction are worked out from its present correction and its own compared
+  samples, by their uncorrected figures and laboratory results. With `--last`, a `laboratory` sample can
+  still change them, by taking an earlier sample's place.
+- Without `--last`, no sample is set aside. With it, a sample that isn't `learned` is set aside once its
+  own site has N later ones that aren't `learned`, and not before. **So if the model was fitted on a
+  site's latest samples, the site is judged on older ones,** however stale. See REVIEWS.md.
+- A row needs a site and a result even if its sample is set aside.
+- A correction changes only at a `biased` site, and the new one cancels the mean uncorrected error. A
+  site is never `biased` without five compared samples, a spread within `--max-error`, and a bias whose
+  size is above both 0.1 and 3 × spread / √compared. That a drifted site is called `biased` is only tested.
 - The saved model differs only in those corrections, and has the one that's reported for each site. It's
-  saved only to `--out`, and only after a check that this isn't the file of results. With `--out`,
-  `check` succeeds just if the save does.
+  saved only to `--out`, after a check that this isn't the file of results. With `--out`, `check`
+  succeeds if the save does, and fails otherwise.
 - Checking the same results again, with the same options and the corrected model, finds no site `biased`.
 
-The proofs start from the rows that were read, and end at each answer's cells or each site's numbers.
-They don't say that a formula is right, or that a good file is accepted.
+Checked on every run, by checks that are proved never to be skipped:
+- A model that's saved by `fit`, or used by `predict` or `check`, leaves Q something to measure.
+- A model that's used has only finite numbers, in lists of the right sizes, and its limits and
+  corrections are in range.
 
 Only tested:
+- Reading the CSV and the model file, and handing their contents to the proved code.
+- Which spellings are one name, whether to refuse them, to know a learned sample or to find a site's
+  correction.
+- That a note in a load's `protein`, or another spelling of its site, refuses no file and changes no answer.
 - The arithmetic: scatter correction, smoothing, the regression, means, the held-out error, T² and Q,
   and learning their limits. It's compared with published weights and with two other algorithms.
+- That a flat scan gives no reading.
 - That the saved regression and its limits are learned from all the samples, and count each one once.
 - That those limits stop contaminated grain and pass ordinary loads, and what an odd calibration sample
   does to them.
 - Which samples are wild, and that a fit is refused if they've widened its Q limit.
-- Telling whether a model leaves Q anything to measure, and that no number escapes the check for NaN
-  and infinities.
-- The report, and which samples it or a refusal names.
-- Which spellings are one name, when `check` looks for a learned sample or a site's correction is found.
-- That every other sample with a figure is compared, a site's spread and its exact status, which sample is
-  named for a recheck, and how these numbers and a load's correction are printed.
-- That `--last` gives the findings of a file trimmed by hand, with the sites in the whole file's order,
-  and that a set-aside sample's spectrum and result change none of the counts.
-- Reading the CSV, refusing two spellings of a name, and writing the answers' cells as rows.
-- That a note in a load's `protein`, or another spelling of its site, refuses no file and changes no answer.
-- That the commands hand the named files' contents to the proved code.
+- That the checks on a model catch every one that leaves Q nothing to measure, or holds NaN or an infinity.
+- That `check` compares every sample that it should.
+- Each site's three counts, its spread and its exact status, and the bias of a site that isn't `biased`.
+- That `--last` dates a sample by its first row, keeps the sites' order, and gives the findings of a file
+  trimmed by hand, whatever the spectra and results of the samples that are set aside.
+- Printing the answers, the findings and `fit`'s report, and which samples are named for a recheck.
 - That a save that fails with exit code 2 leaves `--out` as it was, and that any failed or interrupted
   `fit` or `check` leaves a whole model, the old or the new.
-
-A model file's sizes are checked each time it's loaded, and so is the range of each limit and
-correction. That its numbers are finite is checked on every load, and that it leaves Q something to
-measure on every fit and every load. It's proved that these two checks are never skipped.
 
 All test and example spectra are simulated, so the accuracy on real wheat is unmeasured. On four cores,
 50,000 scans of 1,050 wavelengths from 60 sites took up to a minute and 2.8 GB to fit. A wild sample
