@@ -81,3 +81,74 @@ These follow README.md or NOTES.md, but can cost a grower or the cooperative.
   though other invisible characters there are ignored.
 - **A few alike odd samples let their kind through.** With 3 or 5 contaminated among 240, 95% or more of
   milder loads got a figure, within 0.3. The report did name them all, in all 12 runs.
+
+## 2027-01-07, at 8e5b4c2
+
+The code hasn't changed since the review above, so its four bugs stand. This one looked mostly at
+calibrations that are unlike the tests'.
+
+**Tried, with nothing wrong:** 7 to 2,000 wavelengths; windows up to 45; a noisy laboratory; narrow protein
+ranges; grain with 14 more ways to vary; 60 unevenly spaced calibrations with their rows shuffled and their
+columns reversed; 2,000 sites of one sample (16 s); a load cut short in its last number; repeated columns;
+extreme options; pipes and closed outputs; and models passed to and from the program at 99fdecb.
+
+### Bug
+
+**If half the calibration comes from noisier instruments, contaminated loads get figures 3 points high.**
+This is make.py. It prints a calibration with a site for each noise level that it's given. Given none, it
+prints 100 contaminated loads whose true protein is 11.
+
+    import math, random, sys
+    r, W = random.Random(1), [850 + i / 2 for i in range(401)]
+    def band(w, at, width): return math.exp(-((w - at) / width) ** 2 / 2)
+    def row(name, site, p, noise, foreign=0):
+        water, starch = r.gauss(13, 1), r.gauss(65, 2)
+        print(name, site, round(r.gauss(p, .15), 2), *(round(2 + .003 * (w - 950) + r.gauss(0, noise)
+            + .004 * p * (band(w, 910, 14) + band(w, 1020, 18)) + .008 * water * band(w, 968, 22)
+            + .003 * starch * (band(w, 990, 25) + .4 * band(w, 920, 20))
+            + foreign * band(w, 910, 8), 5) for w in W), sep=",")
+    print("sample,site,protein", *W, sep=",")
+    for site, noise in enumerate(sys.argv[1:]):
+        for i in range(30): row(f"{site}-{i}", site, r.uniform(9, 15), float(noise))
+    if not sys.argv[1:]:
+        for i in range(100): row(i, 0, 11, .0004, foreign=.015)
+
+Two of these four sites have five times the others' noise:
+
+    python3 make.py .0004 .0004 .002 .002 > mixed.csv
+    python3 make.py > odd.csv
+    protein fit mixed.csv --out mixed.json
+    protein predict mixed.json odd.csv
+
+- Right: `laboratory` for all 100, as when all four sites are quiet, **and as when all four are noisy**.
+  SPEC.md gives no figure to a spectrum that's too unlike the calibration set. Each of these has over four
+  times the Q of any calibration scan: 0.031 or more, against 0.0072 at most.
+- Got: **98 figures, from 14.23 to 14.36**, with exit 0. The saved Q limit is 0.0425, where four noisy
+  sites give 0.0082. The held-out error is 0.183, and the report names one sample, for its T².
+- Of ten seeds, nine gave 95 to 99 figures, and one fit was refused. None gave a figure with four alike sites.
+- It's worst at an even split, as two equal sites also have. With 48 quiet samples to 60 noisy ones, the limit
+  was still twice the largest Q, but these loads were stopped. With 60 to 59, the limit fell to 0.0039, and
+  the report named 59 good samples as odd.
+
+The limit is worked out as README.md's Method says, but none of its warnings covers this. The calibration
+isn't small, short of factors or spoiled by an odd sample.
+
+### Gaps, for the owner to decide
+
+- **Two trucks under one name are paid their mean.** With examples/calibration.csv's model, 92 of 100 pairs
+  that were 0.8 points apart got one figure. The limit is three held-out errors from the mean, so six
+  between two scans, which is 2.4 points for a model at the default `--max-error`.
+- **A spreadsheet that drops leading zeros hides a drift.** `0007` comes back as `7`, and isn't `learned`.
+  With the calibration's rows in the results, a site that read 0.5 low went from `biased` to `ok`.
+- **So does a file that runs newest first.** `--last 10` gave `ok` for a site that read 0.5 low.
+- **Refitting on a drifted site's results loses its correction.** With Ashby's results added to the example
+  calibration, truck-1 at Ashby went from 11.47 to 11.05. Those results are then `learned`, so `check` can't
+  put it back.
+- **A sound site near the top of the range can be called `biased`,** since figures above the range aren't
+  compared. With half its loads above the top and a held-out error of 0.25, it was corrected by 0.11 to 0.18
+  in 4 of 8 seasons, and its ordinary loads then read that much higher.
+- **Ditto marks that a spreadsheet has quoted (`""""`) are a name.** No row is swallowed, unlike bug 3 above.
+  But a contaminated repeat scan isn't held against its truck, a load loses its correction, and `fit` takes
+  the marks for one site, so the real ones aren't held out.
+- **`--out` replaces a file that isn't a model.** `check m.json results.csv --out calibration.csv` destroys
+  the calibration, and exits with 0.
