@@ -898,3 +898,50 @@ test "--last is a whole number, 5 or more" with scenarios {
     }
   })
 }
+
+// East's and West's instruments have five times the noise of North's and South's.
+const mixed: [u8] = embed "../test/data/mixed.csv"
+
+// t1 and t2 are contaminated, and t4 is an ordinary load on a noisy instrument.
+const mixed_loads: [u8] = embed "../test/data/mixed_loads.csv"
+
+const mixed_report = """
+  Samples: 48 from 4 sites, in 48 scans of 201 wavelengths
+  Protein: 9.31 to 14.84%
+  Factors: 3
+  Error at held-out sites: 0.156 points of protein
+
+  factors  error
+        0  1.563
+        1  1.061
+        2  0.519
+        3  0.156  chosen
+        4  0.157
+        5  0.168
+        6  0.189
+
+  site   samples  error    bias
+  North       12  0.148  -0.031
+  South       12  0.138  -0.021
+  East        12  0.120   0.011
+  West        12  0.205   0.025
+
+  """
+
+test "contaminated loads get no figure when half the sites are noisier" with scenarios {
+  with_tool(() => {
+    write_file("mixed.csv", mixed)
+    expect run_command("fit mixed.csv --out model.json --max-factors 6")
+      == CommandResult { stdout: mixed_report }
+    expect run_command("predict model.json -", input: mixed_loads) == CommandResult {
+      stdout: """
+        sample,scans,result,protein,reason
+        t1,1,laboratory,,spectrum has features that the calibration lacks
+        t2,1,laboratory,,spectrum has features that the calibration lacks
+        t3,1,estimate,10.99,
+        t4,1,estimate,12.53,
+
+        """,
+    }
+  })
+}
