@@ -142,6 +142,16 @@ fn learn(file: Spectra, window: Window, max_factors: Int) -> Calibration {
   // Its Q can object to something.
   claim if succeeds { result.model.leaves_a_residual() }
 
+  // Rounding error aside, it objects to a scan with over four times the Q of every calibration
+  // scan.
+  claim if succeeds {
+    result.model.limits.residual <= 1e-16 or any reference in result.references.all {
+      any scan in reference.scans {
+        result.model.limits.residual <= 4.0 * result.model.regression.read(scan).residual
+      }
+    }
+  }
+
   // Repeat scans are held to the error of the model that's saved, and not of a poorer one.
   claim if succeeds {
     identical(result.model.limits.repeat_gap, 3.0 * result.errors[result.factors()])

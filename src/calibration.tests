@@ -315,6 +315,61 @@ test "one site with nearly all the samples doesn't widen the limits" {
   expect count_estimates(assess(model_of(file), List.filled(50, odd), edit rng)) == 0
 }
 
+// With many wavelengths, one instrument's scans all have much the same Q.
+const fine_wavelengths: List<F64> = List.filled_by(201, i => 850.0 + F64(i))
+
+// The grains go to the sites in turn, and each site has its own noise.
+fn scanned_at(noises: [F64], grains: [Grain], edit rng: random.Rng) -> Text {
+  var file = "sample,site,protein,{wheat.cells(fine_wavelengths)}\n"
+  for i, grain in grains {
+    site = i % noises.size
+    scan = grain.scan(edit rng, fine_wavelengths, noises[site])
+    file.add("{i},{site},{grain.protein + 0.1 * rng.normal()},{wheat.cells(scan)}\n")
+  }
+
+  file
+}
+
+type Noise = Int where 1 <= it <= 8
+type Instruments = List<Noise> where 1 <= it.size <= 3
+
+test "whatever the instruments, no figure goes to a scan with four times the calibration's largest Q" (
+  seed: u32,
+  instruments: Instruments,
+) {
+  var rng = random.new(seed)
+  noises = instruments.flat_map(noise => [1.0, F64(noise)])
+  file = spectra.parse(scanned_at(noises, new_grains(edit rng, 48), edit rng))
+  model = learn(file, 11, 6).model
+  preprocessor = Preprocessor(fine_wavelengths, 11)
+  largest = try file.scans.map(scan => residual_of(model, preprocessor, scan)).max()
+
+  grains =
+    List.filled_by(40, i => Grain { protein: 11.0, foreign: 0.1 * F64(i), foreign_at: 910.0 })
+  loads = spectra.parse_loads(scanned_at([1.0], grains, edit rng))
+  for i, answer in model.assess(loads) {
+    if answer.verdict is :estimate(_) {
+      expect residual_of(model, preprocessor, loads.scans[i]) <= 4.0 * largest
+    }
+  }
+}
+
+fn residual_of(model: Model, preprocessor: Preprocessor, scan: spectra.Scan) -> F64 {
+  model.regression.read(preprocessor.apply(scan.absorbances) else panic("it isn't flat")).residual
+}
+
+test "mixed instruments stop the loads that noisy ones do, and pass ordinary ones" {
+  noises = each([1.0, 1.0, 5.0, 5.0], [5.0, 5.0, 5.0, 5.0], [1.0, 1.0, 1.0, 1.0])
+  var rng = random.stream(u32(each(0..5)), 7)
+  model = model_of(scanned_at(noises, new_grains(edit rng, 120), edit rng))
+
+  odd = List.filled(100, Grain { protein: 11.0, foreign: 1.2, foreign_at: 910.0 })
+  expect count_estimates(model.assess(spectra.parse_loads(scanned_at([1.0], odd, edit rng)))) == 0
+
+  ordinary = spectra.parse_loads(scanned_at(noises, new_grains(edit rng, 200), edit rng))
+  expect count_estimates(model.assess(ordinary)) >= 180
+}
+
 // README.md warns of this, so change both together.
 test "too few factors let another contaminant through, and the held-out error shows it" {
   var rng = random.new(1)

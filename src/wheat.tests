@@ -29,10 +29,16 @@ fn Grain.absorbance(self, at: F64) -> F64 {
     + 0.01 * @foreign * band(at, @foreign_at, 8.0)
 }
 
-pub fn Grain.scan(self, edit rng: random.Rng, read_at: [F64] = wavelengths) -> List<F64> {
+// `noise` is a multiple of the usual instrument's.
+pub fn Grain.scan(
+  self,
+  edit rng: random.Rng,
+  read_at: [F64] = wavelengths,
+  noise: F64 = 1.0,
+) -> List<F64> {
   stretch = 0.8 + 0.4 * rng.float()
   shift = 0.2 * rng.normal()
-  read_at.map(at => shift + stretch * @absorbance(at) + 0.0004 * rng.normal())
+  read_at.map(at => shift + stretch * @absorbance(at) + 0.0004 * noise * rng.normal())
 }
 
 pub fn random_grain(edit rng: random.Rng, tilt: F64) -> Grain {
