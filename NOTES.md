@@ -28,6 +28,8 @@
 13. One site's samples never use up another site's places.
 14. In a file that's accepted, the spectrum and result of a sample that's set aside change nothing that's
     printed or saved.
+15. Rounding error aside, no newly fitted model gives a figure to a scan with over four times the Q of
+    every calibration scan.
 
 ## Other rules
 - One bad row refuses the whole file, and the message gives its line. So does a column that isn't
@@ -52,6 +54,7 @@
 - No model is saved if its factors would explain every possible smoothed spectrum, since Q could then
   stop nothing. That takes very few wavelengths, and a narrower `--window` or a lower `--max-factors`
   avoids it. `predict` refuses such a model too. The Q limit is never below 1e-16, so that rounding error can't cross it.
+- A saved model keeps its Q limit, so one from before the limit was capped needs fitting again to get the cap.
 - No model is saved if wild samples make the Q limit more than ten times what it is without them. A
   sample is wild if its held-out error is over eight times the median, with any number of factors. If
   the others alone give no model, the fit stands.

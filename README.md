@@ -112,8 +112,8 @@ rows at the end, and don't sort the file.
 3. A load goes to the laboratory if any of its scans is flat, has too much that the factors can't
    explain (Q residual), or lies too far along them (Hotelling's T²). Both limits are three robust
    standard deviations above the calibration scans' median, on a cube-root scale, where each sample
-   counts the same however often it was scanned. A load also goes if its scans disagree,
-   or its estimate is outside the calibration's laboratory results.
+   counts the same however often it was scanned. The Q limit is also capped, as described below. A
+   load also goes if its scans disagree, or its estimate is outside the calibration's laboratory results.
 
 With very few wavelengths, the factors may use up all that smoothing leaves, so that Q could stop
 nothing. `fit` then saves no model. Use a narrower `--window` or a lower `--max-factors`.
@@ -125,6 +125,22 @@ largest site. The held-out error was over a point in those runs, so `--max-error
 
 **That limit is only a floor on quality.** A very small calibration, or one that's short of factors, can
 meet it and still let unfamiliar loads through.
+
+### Instruments that differ in noise
+
+If about half the scans are much noisier than the rest, three deviations reach far above them all. So the
+Q limit is capped at the largest Q of any calibration scan, times 1 + 30 / samples, or times 4 if that's
+less. That's 2.5 times with 20 samples, and 1.25 times with 120. In simulations, the cap took the figure
+from under 1% of ordinary loads, whether the sites were mixed or alike.
+
+**The cap lets through any load whose Q is under it:**
+- All sites share one limit, so contamination that a noisy instrument would hide also passes at a quiet
+  site. Of 120-sample calibrations, those with two noisy sites in four gave a figure to 34% of mildly
+  contaminated loads, and those with four to 30%. Quiet ones stopped nearly all. Such figures can be over a
+  point off.
+- A small calibration leaves more room. With 48 samples, those shares were 36% and 29%.
+- One calibration scan with a high Q lifts the cap for every load, and the report may not name it. Among
+  mixed instruments, a scan with twice the noisy ones' noise let most contaminated loads through.
 
 ### Odd calibration samples
 
@@ -158,6 +174,8 @@ Proved of `fit`:
   site is on both sides.
 - The model has the fewest factors whose held-out error is within 5% of the best one tried, and no more
   than `--max-factors`. Its limit on repeat scans is three times its held-out error.
+- Its Q limit is at most four times the largest Q of its calibration's scans, or else is the 1e-16 that
+  allows for rounding error. The tighter cap for more than ten samples is only tested.
 - No model is saved if that error is above `--max-error`. That an equal error passes is only tested.
 - A fit isn't refused for its wild samples if the others give no model by themselves.
 - The model keeps the wavelengths and the window that it was calibrated with, and the names of all its
@@ -213,7 +231,7 @@ Only tested:
 - That a flat scan gives no reading.
 - That the saved regression and its limits are learned from all the samples, and count each one once.
 - That those limits stop contaminated grain and pass ordinary loads, and what an odd calibration sample
-  does to them.
+  or a mix of instruments does to them.
 - Which samples are wild, and that a fit is refused if they've widened its Q limit.
 - That the checks on a model catch every one that leaves Q nothing to measure, or holds NaN or an infinity.
 - That `check` compares every sample that it should.

@@ -194,6 +194,10 @@ fn learn(file: Spectra, window: Window, max_factors: Int) -> Calibration {
 // judged. They don't come from the held-out readings. If one site has most of the samples, the fit
 // without it is a poor one, and its readings would make the limits wide enough for anything.
 fn learn_limits(known: References, regression: Regression, typical_error: F64) -> Limits {
+  claim result.residual <= 1e-16 or any reference in known.all {
+    any scan in reference.scans { result.residual <= 4.0 * regression.read(scan).residual }
+  }
+
   readings = known.all.map(reference => reference.scans.map(scan => regression.read(scan)))
   Limits.learn(readings, known.all.map(reference => reference.protein), typical_error)
 }

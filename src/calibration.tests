@@ -371,6 +371,19 @@ test "mixed instruments stop the loads that noisy ones do, and pass ordinary one
 }
 
 // README.md warns of this, so change both together.
+test "among mixed instruments, one very noisy scan lets contaminated loads through unnoticed" {
+  var rng = random.stream(0, 7)
+  clean = scanned_at([1.0, 1.0, 5.0, 5.0], new_grains(edit rng, 119), edit rng)
+  scan = wheat.cells(Grain { protein: 12.0 }.scan(edit rng, fine_wavelengths, 10.0))
+  fitted = calibrate(spectra.parse("{clean}X,3,12,{scan}\n"), 11, 15)
+  expect not fitted.recheck_names().has("X")
+
+  odd = List.filled(100, Grain { protein: 11.0, foreign: 1.2, foreign_at: 910.0 })
+  loads = spectra.parse_loads(scanned_at([1.0], odd, edit rng))
+  expect count_estimates(fitted.model.assess(loads)) > 50
+}
+
+// README.md warns of this, so change both together.
 test "too few factors let another contaminant through, and the held-out error shows it" {
   var rng = random.new(1)
   file = wheat.calibration_file(1)
@@ -391,8 +404,8 @@ test "too few factors let another contaminant through, and the held-out error sh
 
 // README.md warns of this too.
 test "a very small calibration can meet the error limit and still let another contaminant through" {
-  var rng = random.new(5)
-  fitted = calibrate(spectra.parse(single_scans(5, wheat.wavelengths, edit rng)), 11, 15)
+  var rng = random.new(56)
+  fitted = calibrate(spectra.parse(single_scans(4, wheat.wavelengths, edit rng)), 11, 15)
   fitted.check_error(0.4)
   expect strangers_let_through(fitted.model, edit rng) > 0
 }

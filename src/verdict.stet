@@ -40,6 +40,9 @@ pub fn Limits.learn(readings: [List<Reading>], proteins: [Protein], typical_erro
   require not readings.is_empty(), not proteins.is_empty()
   claim identical(result.repeat_gap, 3.0 * typical_error)
   claim result.residual >= rounding_residual
+  claim result.residual <= rounding_residual or any scans in readings {
+    any scan in scans { result.residual <= 4.0 * scan.residual }
+  }
 
   // The range runs from the lowest laboratory result to the highest.
   claim proteins.has(result.lowest_protein) and proteins.has(result.highest_protein)
@@ -54,8 +57,23 @@ pub fn Limits.learn(readings: [List<Reading>], proteins: [Protein], typical_erro
   }
 }
 
+// If half the scans are much noisier than the rest, the gap between the two kinds passes for their
+// spread, and puts `upper_limit` far above them all. So the largest Q caps it.
 pub fn residual_limit(readings: [List<Reading>]) -> F64 {
-  max(upper_limit(readings.map(scans => scans.map(scan => scan.residual))), rounding_residual)
+  claim if result > rounding_residual {
+    any scans in readings {
+      any scan in scans { result <= 4.0 * scan.residual }
+    }
+  }
+
+  usual = upper_limit(readings.map(scans => scans.map(scan => scan.residual)))
+  largest =
+    readings.flat_map(scans => scans.map(scan => scan.residual)).max() else panic("there are scans")
+
+  // The fewer the samples, the further an ordinary load can be above them all. In simulations, this
+  // much room cost under 1% of such loads their figures.
+  cap = min((1.0 + 30.0 / F64(readings.size)) * largest, 4.0 * largest)
+  max(min(usual, cap), rounding_residual)
 }
 
 // The cube root of a sum of squares is close to normal (Wilson and Hilferty). Medians keep a few

@@ -117,7 +117,7 @@ def figure(scans):
     protein = fmean(estimates)
     is_familiar = (
         max(far) <= limit(distances)
-        and max(unexplained) <= limit(residuals)
+        and max(unexplained) <= min(limit(residuals), min(1 + 30 / len(known), 4) * max(residuals))
         and all(abs(estimate - protein) <= 3 * errors[chosen] for estimate in estimates)
         and min(proteins) <= protein <= max(proteins)
     )
