@@ -945,3 +945,23 @@ test "contaminated loads get no figure when half the sites are noisier" with sce
     }
   })
 }
+
+// The model was fitted on North's six latest samples, and on one of East's.
+const refit_season: [u8] = embed "../test/data/refit_season.csv"
+
+const refit_findings = """
+  {findings_header}
+  North,6,0,0,,,too few,0.000,
+  East,1,0,5,0.021,0.058,ok,0.000,
+  Kırıkkale,0,0,5,0.309,0.053,biased,-0.309,
+  İzmir,0,0,5,-0.444,0.052,biased,0.444,
+
+  """
+
+test "after a refit, --last doesn't reach back past the learned samples" with scenarios {
+  with_results(() => {
+    write_file("season.csv", refit_season)
+    expect run_command("check model.json season.csv --last 6 --out corrected.json")
+      == CommandResult { stdout: refit_findings }
+  })
+}
