@@ -102,6 +102,15 @@ proof fn same_rivals(
 fn too_early(model: Model, gathered: Samples, last: Int?) -> Set<Text> {
   claim if last is none { result.is_empty() }
 
+  // Only a site's latest samples are left, whatever they are.
+  claim if last is some(places) {
+    entries = gathered.by_name.entry_list()
+    every at, own in entries {
+      result.has(own.key)
+        == (entries[at + 1..].count(other => other.value.site == own.value.site) >= places)
+    }
+  }
+
   // A sample is set aside just if its later rivals fill the places.
   claim if last is some(places) {
     entries = gathered.by_name.entry_list()

@@ -306,6 +306,14 @@ test "the latest samples give what a file trimmed by hand does" (harvest: Harves
   expect harvest.check(all, harvest.last) == harvest.check(plain_latest(all, harvest.last), none)
 }
 
+test "a site's counts add up to its places, or to its samples if it has fewer" (harvest: Harvest) {
+  all = harvest.samples()
+  for finding in harvest.check(all, harvest.last) {
+    expect finding.learned + finding.laboratory + finding.compared
+      == min(all.count(row => row.site == finding.site), harvest.last)
+  }
+}
+
 test "a site is judged as if the file had no other" (harvest: Harvest) {
   all = harvest.samples()
   for finding in harvest.check(all, harvest.last) {
