@@ -1,11 +1,5 @@
 # Notes
 
-## Open questions
-- **Does a `learned` sample take one of `--last`'s places?** It's taken not to. The ticket says "its N
-  latest samples", but a learned one would then push out a compared one, and so change a bias, against
-  rule 10. So a site is judged on its N latest samples that aren't learned. `learned` still counts those
-  among its N latest of any kind, so the three counts can add up to more than N.
-
 ## Rules that must always hold
 1. Repeat scans of one sample are never split between training and testing.
 2. The number of factors is chosen by holding out whole sites: a site is never tested by a fit that
@@ -21,7 +15,8 @@
 8. What a load's `protein` cell says never changes any answer.
 9. A correction changes only its own site's figures, and never gives a figure to a load that the
    uncorrected model sends to the laboratory.
-10. No sample that the model was fitted on affects a bias or a correction.
+10. A sample that the model was fitted on is never compared, and its spectrum and result affect no bias
+    or correction.
 11. Checking the same results again, with the same options and the model just saved, changes no
     correction.
 12. Without `--last`, no sample is set aside.
@@ -30,6 +25,7 @@
     printed or saved.
 15. Rounding error aside, no newly fitted model gives a figure to a scan with over four times the Q of
     every calibration scan.
+16. With `--last N`, only a site's N latest samples are counted or compared.
 
 ## Other rules
 - One bad row refuses the whole file, and the message gives its line. So does a column that isn't

@@ -79,7 +79,9 @@ site,** and one without goes to the laboratory with `site is missing`. A site wi
 answered as usual, and so is a mistyped one.
 
 **Refitting drops the corrections,** since `fit` makes none. Check the new model against results that it
-wasn't fitted on.
+wasn't fitted on. **Without `--last`, results from before a refit can still spoil a correction,** since
+every one that isn't `learned` is compared, however old. Take them out of the file, or use a `--last` that
+doesn't reach back to them.
 
 A model from before `check` existed doesn't name its samples, so `check` asks you to fit it again.
 `predict` still takes it. The older program refuses newer models.
@@ -97,8 +99,7 @@ rows at the end, and don't sort the file.
   scans stay with it.
 - A `laboratory` sample takes a place too. So a site whose latest scans get no figures shows `too few`,
   and keeps its present correction. With `--last 5`, one such sample is enough for that.
-- A `learned` sample takes no place from the others, since it mustn't affect a bias. It's counted if it's
-  among its site's N latest samples of any kind, so the three counts can add up to more than N.
+- So does a `learned` sample. If the model was fitted on all of a site's N latest, the site shows `too few`.
 - Sites keep their order of first appearance in the whole file, and a bad row refuses the file even if
   its sample would be set aside.
 
@@ -202,11 +203,10 @@ Proved of `check`:
   its samples. Nothing is printed on standard output for a refused file.
 - No sample that the model was fitted on is compared, and nor is one that's set aside.
 - A site's bias and new correction are worked out from its present correction and its own compared
-  samples, by their uncorrected figures and laboratory results. With `--last`, a `laboratory` sample can
-  still change them, by taking an earlier sample's place.
-- Without `--last`, no sample is set aside. With it, a sample that isn't `learned` is set aside once its
-  own site has N later ones that aren't `learned`, and not before. **So if the model was fitted on a
-  site's latest samples, the site is judged on older ones,** however stale. See REVIEWS.md.
+  samples, by their uncorrected figures and laboratory results. With `--last`, a `laboratory` or
+  `learned` sample can still change them, by taking an earlier sample's place.
+- Without `--last`, no sample is set aside. With it, a sample is set aside once its own site has N later
+  ones of any kind, and not before.
 - A row needs a site and a result even if its sample is set aside.
 - A correction changes only at a `biased` site, and the new one cancels the mean uncorrected error. A
   site is never `biased` without five compared samples, a spread within `--max-error`, and a bias whose

@@ -60,84 +60,48 @@ NoSamples is Shown {
   fn text(self) -> LogLine { "there are no samples" }
 }
 
-fn learned_keys(model: Model) -> Set<Text> { Set.of(model.learned.map(name => name_key(name))) }
-
-spec fn is_learned(model: Model, name: Str) -> Bool {
-  any learned in model.learned { name_key(learned) == name_key(name) }
-}
-
-// Only samples of its own site compete with a sample, and learned ones only if it's learned too.
-spec fn rivals_among(
-  model: Model,
-  own: MapEntry<Text, Sample>,
-  others: [MapEntry<Text, Sample>],
-) -> Int {
-  others.count(other => {
-    other.value.site == own.value.site
-      and (is_learned(model, own.key) or not is_learned(model, other.key))
-  })
+// Only samples of its own site compete with a sample, and all of them do.
+spec fn rivals_among(own: MapEntry<Text, Sample>, others: [MapEntry<Text, Sample>]) -> Int {
+  others.count(other => other.value.site == own.value.site)
 }
 
 // From `start` on, a sample has as many rivals among the arrivals as among the samples themselves.
-proof fn same_rivals(
-  model: Model,
-  entries: [MapEntry<Text, Sample>],
-  arrivals: [Arrival],
-  at: Int,
-  start: Int,
-) {
+proof fn same_rivals(entries: [MapEntry<Text, Sample>], arrivals: [Arrival], at: Int, start: Int) {
   require 0 <= at < start <= entries.size, arrivals.size == entries.size
-  require every i, entry in entries {
-    arrivals[i].site == entry.value.site and arrivals[i].is_learned == is_learned(model, entry.key)
-  }
+  require every i, entry in entries { arrivals[i].site == entry.value.site }
 
   claim latest.rivals_among(arrivals[at], arrivals[start..])
-    == rivals_among(model, entries[at], entries[start..])
+    == rivals_among(entries[at], entries[start..])
   decreases entries.size - start
 
-  if start < entries.size { same_rivals(model, entries, arrivals, at, start + 1) }
+  if start < entries.size { same_rivals(entries, arrivals, at, start + 1) }
 }
 
 // Names the samples that aren't among the `last` of their site.
-fn too_early(model: Model, gathered: Samples, last: Int?) -> Set<Text> {
+fn too_early(gathered: Samples, last: Int?) -> Set<Text> {
   claim if last is none { result.is_empty() }
-
-  // Only a site's latest samples are left, whatever they are.
-  claim if last is some(places) {
-    entries = gathered.by_name.entry_list()
-    every at, own in entries {
-      result.has(own.key)
-        == (entries[at + 1..].count(other => other.value.site == own.value.site) >= places)
-    }
-  }
 
   // A sample is set aside just if its later rivals fill the places.
   claim if last is some(places) {
     entries = gathered.by_name.entry_list()
     every at, own in entries {
-      result.has(own.key) == (rivals_among(model, own, entries[at + 1..]) >= places)
+      result.has(own.key) == (rivals_among(own, entries[at + 1..]) >= places)
     }
   }
 
   places = last else return Set()
-  learned = learned_keys(model)
-  arrivals = gathered.by_name.map((name, sample) => {
-    Arrival { sample: name, site: sample.site, is_learned: learned.has(name_key(name)) }
-  })
+  arrivals = gathered.by_name.map((name, sample) => Arrival { sample: name, site: sample.site })
 
   // These carry the claims of `set_aside` from the arrivals back to the samples.
   spec entries = gathered.by_name.entry_list()
   prove every at, own in entries {
-    arrivals[at].sample == own.key
-      and arrivals[at].site == own.value.site
-      and arrivals[at].is_learned == is_learned(model, own.key)
+    arrivals[at].sample == own.key and arrivals[at].site == own.value.site
   }
 
   prove every at, own in entries {
-    latest.rivals_among(arrivals[at], arrivals[at + 1..])
-      == rivals_among(model, own, entries[at + 1..])
+    latest.rivals_among(arrivals[at], arrivals[at + 1..]) == rivals_among(own, entries[at + 1..])
   } by {
-    same_rivals(model, entries, arrivals, at, at + 1)
+    same_rivals(entries, arrivals, at, at + 1)
   }
 
   latest.set_aside(arrivals, places)
@@ -171,7 +135,7 @@ fn tally(model: Model, results: Spectra, last: Int? = none) -> Map<Text, Tally> 
 
   // No sample that's set aside is compared.
   claim if succeeds {
-    aside = too_early(model, samples.gather(results.scans), last)
+    aside = too_early(samples.gather(results.scans), last)
     every _, counts in result {
       every comparison in counts.compared { not aside.has(comparison.sample) }
     }
@@ -185,7 +149,7 @@ fn tally(model: Model, results: Spectra, last: Int? = none) -> Map<Text, Tally> 
   // Each sample counts once, however often it was scanned, unless it's set aside.
   claim if succeeds {
     all = samples.gather(results.scans)
-    aside = too_early(model, all, last)
+    aside = too_early(all, last)
     result.values().sum(counts => counts.total())
       == all.by_name.entry_list().count(entry => not aside.has(entry.key))
   }
@@ -194,9 +158,9 @@ fn tally(model: Model, results: Spectra, last: Int? = none) -> Map<Text, Tally> 
   if results.scans.is_empty() { fail NoSamples {} }
 
   preprocessor = Preprocessor(model.wavelengths, model.window)
-  learned = learned_keys(model)
+  learned = Set.of(model.learned.map(name => name_key(name)))
   gathered = samples.gather(results.scans)
-  aside = too_early(model, gathered, last)
+  aside = too_early(gathered, last)
   var tallies = Map<Text, Tally>()
   for name, sample in gathered.by_name {
     invariant tallies.values().sum(counts => counts.total())

@@ -292,13 +292,7 @@ fn Harvest.check(self, all: [Row], last: Int?) -> List<Finding> {
 
 // Trims each site's samples by hand.
 fn plain_latest(all: [Row], last: Size) -> List<Row> {
-  var kept = List<Row>()
-  for _, own in all.group_by(row => copy row.site) {
-    kept.append(own.last_items(last).filter(row => row.shape is :known))
-    kept.extend(own.filter(row => row.shape is not :known).last_items(last))
-  }
-
-  kept
+  all.group_by(row => copy row.site).values().flat_map(own => copy own.last_items(last))
 }
 
 test "the latest samples give what a file trimmed by hand does" (harvest: Harvest) {
@@ -332,10 +326,21 @@ test "the spectrum and result of a sample that's set aside affect nothing" (
   expect harvest.check(changed, harvest.last) == harvest.check(all, harvest.last)
 }
 
-test "taking out the learned samples changes only their count" (harvest: Harvest) {
+test "a learned sample's spectrum and result affect nothing, even with --last" (
+  harvest: Harvest,
+  protein: spectra.Protein,
+  shape: Shape,
+) {
   all = harvest.samples()
-  with_learned = harvest.check(all, harvest.last)
-  for finding in harvest.check(all.filter(row => row.shape is not :known), harvest.last) {
+  changed =
+    all.map(row => if row.shape is :known { Row { ..row, protein, shape } } else { copy row })
+  expect harvest.check(changed, harvest.last) == harvest.check(all, harvest.last)
+}
+
+test "without --last, taking out the learned samples changes only their count" (harvest: Harvest) {
+  all = harvest.samples()
+  with_learned = harvest.check(all, none)
+  for finding in harvest.check(all.filter(row => row.shape is not :known), none) {
     expect with_learned.any(other => Finding { ..other, learned: 0 } == finding)
   }
 }

@@ -854,15 +854,19 @@ test "corrections from the latest samples are saved, and follow a growing file" 
   })
 }
 
-test "the calibration's rows at the end of the results change only the learned counts"
-    with scenarios {
+test "the calibration's rows at the end of the results take their sites' places" with scenarios {
   with_season(() => {
     write_file("both.csv", concat([season, small.cut('\n').1 else panic("there are rows")]))
     expect run_command("check model.json both.csv --last 5") == CommandResult {
-      stdout: last_five
-        .replace("East,0", "East,5")
-        .replace("North,0", "North,5")
-        .replace("South,0", "South,5"),
+      stdout: """
+        {findings_header}
+        East,5,0,0,,,too few,0.000,
+        North,5,0,0,,,too few,0.000,
+        South,5,0,0,,,too few,0.000,
+        Hill,0,2,3,0.405,0.044,too few,0.000,
+        West,0,0,3,0.207,0.055,too few,0.000,
+
+        """,
     }
   })
 }

@@ -172,9 +172,7 @@ for name, s in results.items():
 
 
 def latest(samples, last):
-    """A learned sample takes no place from the others."""
-    new = [name for name in samples if name not in learned]
-    return {name: s for name, s in samples.items() if name in list(samples)[-last:] + new[-last:]}
+    return dict(list(samples.items())[-last:])
 
 
 # Each round starts from the corrections that the one before it saved.
