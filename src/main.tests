@@ -969,3 +969,14 @@ test "after a refit, --last doesn't reach back past the learned samples" with sc
       == CommandResult { stdout: refit_findings }
   })
 }
+
+// Line 4 is a second header, whose wavelengths are 1 lower.
+const joined_loads: [u8] = embed "../test/data/joined_loads.csv"
+
+fn expect_refused_at(line: Int, result: CommandResult) {
+  expect result.exit_code == 1 and result.stdout == "" and result.stderr.contains(": line {line}: ")
+}
+
+test "two files of loads that are joined get no answers" with scenarios {
+  with_results(() => expect_refused_at(4, run_command("predict model.json -", input: joined_loads)))
+}
