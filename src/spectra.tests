@@ -1,3 +1,5 @@
+import random
+
 test "reads each row as a scan" {
   spectra = parse("sample,site,protein,850,852.5\nA1,North,11.5,0.25,-1e-2\n\nA2,,,1,2\n")
   expect spectra.wavelengths == [850.0, 852.5]
@@ -69,4 +71,53 @@ test "text that isn't UTF-8 is refused, with its line" {
     line: 3,
     problem: :not_csv(:invalid_utf8),
   }
+}
+
+type Spelling = plain | capitals | padded | quoted
+
+// How a file of six columns is laid out. The seed puts its labels among its wavelengths.
+data Layout { has_site: Bool, has_protein: Bool, seed: u32 }
+
+// Returns the columns' names, with "" for each wavelength.
+fn Layout.columns(self) -> List<Text> {
+  var columns: List<Text> = ["sample", "", "", "", "", ""], rng = random.new(@seed)
+  if @has_site { columns[1] = "site" }
+  if @has_protein { columns[2] = "protein" }
+  rng.shuffle(edit columns)
+  columns
+}
+
+fn Layout.header(self, spelling: Spelling = :plain, first_wavelength: Int = 850) -> Text {
+  var cells = List<Text>(), wavelength = first_wavelength
+  for column in @columns() {
+    name: Text = if column == "" { "{wavelength}" } else { column }
+    if column == "" { wavelength += 2 }
+    cells.push(match spelling {
+      :plain => name
+      :capitals => name.upper_ascii()
+      :padded => "\t{name} "
+      :quoted => "\"{name}\""
+    })
+  }
+
+  cells.join(",")
+}
+
+// Every cell is a number, so the row can be read under any header.
+const numbers_row = "1,3,2,5,4,6"
+
+type Wavelength = Int where 1 <= it <= 2500
+data SecondFile { layout: Layout, spelling: Spelling, first_wavelength: Wavelength, has_bom: Bool }
+
+test "whatever two files are joined, the second header refuses them" (
+  first: Layout,
+  second: SecondFile,
+) {
+  header = second.layout.header(second.spelling, second.first_wavelength)
+  one = "{first.header()}\n{numbers_row}\n"
+  other = "{if second.has_bom { "\u{feff}" } else { "" }}{header}\n{numbers_row}\n"
+  expect parse(one) succeeds
+  expect parse(other) succeeds
+  expect parse(one + other) fails BadFile { line: 3, .. }
+  expect parse_loads(one + other) fails BadFile { line: 3, .. }
 }
