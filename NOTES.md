@@ -1,5 +1,11 @@
 # Notes
 
+## Open questions
+- **Is a row a second header if it could also be a load with `sample` for its note?** It's taken to be,
+  if every other cell is a column's name or a number, and the numbers all rise or all fall. That takes a
+  load that's named by a number, with a spectrum that has no peak. Rule 8 would have it answered, but rules
+  4 and 17 refuse the file, and a refusal pays nobody wrongly. The same goes for a site called `sample`.
+
 ## Rules that must always hold
 1. Repeat scans of one sample are never split between training and testing.
 2. The number of factors is chosen by holding out whole sites: a site is never tested by a fit that
@@ -26,6 +32,7 @@
 15. Rounding error aside, no newly fitted model gives a figure to a scan with over four times the Q of
     every calibration scan.
 16. With `--last N`, only a site's N latest samples are counted or compared.
+17. In a file that's accepted, no row is a second header.
 
 ## Other rules
 - One bad row refuses the whole file, and the message gives its line. So does a column that isn't

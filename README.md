@@ -39,6 +39,9 @@ model's, in the same order. A load's `protein` may hold any note, quoted as CSV 
 quotes take in another whole row. Among loads, `North` and `north` are one site. `fit` and `check`
 refuse such notes and spellings, and one sample at two different sites refuses any kind of file.
 
+**A second header refuses any kind of file,** whatever its wavelengths. So no sample can be called `sample`,
+`site` or `protein`, in any spelling. Give each file of loads its own run.
+
 ## Checking a model, and correcting sites
 
 `check MODEL RESULTS [--out NEW] [--max-error POINTS] [--last N]` compares the model's figures with later
@@ -166,7 +169,7 @@ and come from different sites, since each then looks usual beside the others.
 
 The proofs start from the rows and the model as they were read, and end before the answers are printed.
 They don't say that a formula is right, or that a good file is accepted. **Reading is only tested, and has
-known bugs:** a second header among loads isn't checked against the model's wavelengths, ditto marks (`"`)
+known bugs:** ditto marks (`"`)
 for a name can swallow a row, and a Turkish name in capitals can count as another name. See REVIEWS.md.
 
 Proved of `fit`:
@@ -223,6 +226,7 @@ Checked on every run, by checks that are proved never to be skipped:
 
 Only tested:
 - Reading the CSV and the model file, and handing their contents to the proved code.
+- That a second header refuses the file.
 - Which spellings are one name, whether to refuse them, to know a learned sample or to find a site's
   correction.
 - That a note in a load's `protein`, or another spelling of its site, refuses no file and changes no answer.

@@ -2,6 +2,7 @@
 
 import csv
 import unicode
+import ./preprocess
 
 // A laboratory result, as a percentage of the grain's weight.
 pub type Protein = F64 where 0.0 < it < 100.0
@@ -27,6 +28,7 @@ pub type Problem =
   | not_csv(csv.ErrorKind)
   | no_sample_column
   | unknown_column(Text)
+  | second_header
   | blank_sample
   | unprintable_name(Text)
   | bad_protein(Text)
@@ -45,6 +47,8 @@ BadFile is Shown {
       :not_csv(kind) => "{kind.message()}"
       :no_sample_column => "there's no column called sample"
       :unknown_column(name) => "the column {name} isn't sample, site, protein or a wavelength"
+      :second_header =>
+        "this looks like a second header; no sample can be called sample, site or protein"
       :blank_sample => "the sample has no name"
       :unprintable_name(name) => "the name {name} has a control character"
       :bad_protein(cell) => "protein must be a percentage above 0 and below 100, and is {cell}"
@@ -65,6 +69,9 @@ BadFile is Shown {
   }
 }
 
+// The columns that aren't wavelengths.
+const labels: List<Text> = ["sample", "site", "protein"]
+
 type WavelengthColumn { position: Size, wavelength: F64 }
 
 // An unknown column is refused and not skipped, since it may be a mistyped wavelength.
@@ -74,7 +81,7 @@ fn wavelength_columns(header: csv.Reader) -> List<WavelengthColumn> {
 
   var columns = List<WavelengthColumn>()
   for position, name in header.names {
-    if name is "sample" | "site" | "protein" { continue }
+    if labels.has(name) { continue }
     if name.to_float() is some(wavelength) and wavelength > 0.0 {
       columns.push(WavelengthColumn { position, wavelength })
     } else {
@@ -123,6 +130,18 @@ fn check_no_rows_in_protein(row: csv.Reader) {
   if whole_rows > 1 { fail BadFile { line: row.line, problem: :quoted_rows } }
 }
 
+// The rows below a second header would be read at the first one's wavelengths. Cells go by their
+// keys, so that a joined file's byte-order mark can't hide one.
+fn is_header(row: csv.Reader) -> Bool {
+  if labels.has(name_key(row.get("sample") else "")) { return true }
+
+  // If its columns are in another order, a wavelength may stand where the sample's name should.
+  if not labels.any(column => name_key(row.get(column) else "") == "sample") { return false }
+  others = row.row.map(cell => name_key(cell)).filter(key => not labels.has(key))
+  wavelengths = others.filter_map(key => key.to_float())
+  wavelengths.size == others.size and preprocess.is_in_order(wavelengths)
+}
+
 type FileKind = calibration | loads
 
 fn read_scan(row: csv.Reader, columns: [WavelengthColumn], kind: FileKind) -> Scan {
@@ -130,6 +149,8 @@ fn read_scan(row: csv.Reader, columns: [WavelengthColumn], kind: FileKind) -> Sc
   claim if succeeds and kind is :loads { result.protein is none }
 
   line = row.line
+  if is_header(row) { fail BadFile { line, problem: :second_header } }
+
   sample = read_name(row, "sample")
   if sample.is_empty() { fail BadFile { line, problem: :blank_sample } }
 

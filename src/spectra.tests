@@ -121,3 +121,35 @@ test "whatever two files are joined, the second header refuses them" (
   expect parse(one + other) fails BadFile { line: 3, .. }
   expect parse_loads(one + other) fails BadFile { line: 3, .. }
 }
+
+test "a sample can't have a column's name, in any kind of file" {
+  name = each("sample", "Site", " PROTEIN\t", "\u{feff}sample", "\"site\"")
+  file = "sample,site,protein,850,852\nA,North,12,1,2\n{name},North,12,1,2\n"
+  expect parse(file) fails BadFile { line: 3, problem: :second_header }
+  expect parse_loads(file) fails BadFile { line: 3, problem: :second_header }
+}
+
+test "a second header is refused when it has a wavelength for a sample's name" {
+  expect parse_loads(
+    "{each("site", "protein")},sample,850,852\nsample,848,850,852\n"
+  ) fails BadFile { line: 2, problem: :second_header }
+}
+
+test "so is one that begins with a byte-order mark" {
+  expect parse_loads("sample,850,852,protein\n\u{feff}848,850,852,SAMPLE\n") fails BadFile {
+    line: 2,
+    problem: :second_header,
+  }
+}
+
+test "a longer name, a site or a note may use those words" {
+  row = each(
+    "sample 1,N,",
+    "samples,N,",
+    "A,site,protein",
+    "A,sample,sample",
+    "1,,sample",
+    "17,sample,sample",
+  )
+  expect parse_loads("sample,site,protein,850,852\n{row},1.5,2.5\n").scans.size == 1
+}
