@@ -980,3 +980,14 @@ fn expect_refused_at(line: Int, result: CommandResult) {
 test "two files of loads that are joined get no answers" with scenarios {
   with_results(() => expect_refused_at(4, run_command("predict model.json -", input: joined_loads)))
 }
+
+// t2 and t3 have " for their site, which is the last column.
+const ditto_sites: [u8] = embed "../test/data/ditto_sites.csv"
+
+// A contaminated repeat scan of t1 has """" for its name.
+const ditto_sample: [u8] = embed "../test/data/ditto_sample.csv"
+
+test "loads with ditto marks for a name get no answers" with scenarios {
+  file = each(ditto_sites, ditto_sample)
+  with_results(() => expect_refused_at(3, run_command("predict model.json -", input: file)))
+}
