@@ -153,3 +153,68 @@ test "a longer name, a site or a note may use those words" {
   )
   expect parse_loads("sample,site,protein,850,852\n{row},1.5,2.5\n").scans.size == 1
 }
+
+// `cell` gives each label's cell, as it's written in the file.
+fn Layout.row(self, cell: fn(Str) -> Text) -> Text {
+  @columns().map(column => if column == "" { "1.5" } else { cell(column) }).join(",")
+}
+
+table Name        | cell: Str      | is_mark: Bool {
+  word            | "Hill"         | false
+  with_quotes     | `"Hill ""B"""` | false
+  with_apostrophe | "O’Neil's"     | false
+  ditto           | `"`            | true
+  saved_ditto     | `""""`         | true
+  curly_ditto     | " ” "          | true
+  apostrophes     | "''"           | true
+}
+
+data Names { sample: Name, site: Name }
+type NamedRows = List<Names> where it.size <= 5
+
+test "a file is refused at its first ditto mark, and read whole if it has none" (
+  layout: Layout,
+  rows: NamedRows,
+) {
+  var file = "{layout.header()}\n"
+  for names in rows {
+    file.add(layout.row(column => match column {
+      "sample" => names.sample.cell
+      "site" => names.site.cell
+      else => "12"
+    }))
+
+    file.add(each("\n", "\r\n"))
+  }
+
+  first_mark =
+    rows.find_where(names => names.sample.is_mark or (layout.has_site and names.site.is_mark))
+  for kind in FileKind.all {
+    outcome = "{read_file(file, kind).scans.size} scans" catch e { "line {e.line}" }
+    expect outcome == if first_mark is some(at) { "line {at + 2}" } else { "{rows.size} scans" }
+  }
+}
+
+table Stray | cell: Str {
+  neither   | "12"
+  alone     | `"`
+  opening   | `"12`
+  closing   | `12"`
+}
+
+// Two rows have a stray quote each, and may have other rows between them.
+data Slip { first: Stray, second: Stray, between: Between, column: Label }
+type Between = Int where 0 <= it <= 2
+type Label = sample | site | protein
+
+test "wherever quotes stray, an accepted file has lost no row" (layout: Layout, slip: Slip) {
+  strays = [slip.first] + List.filled(slip.between, Stray.neither) + [slip.second]
+  rows = strays.map(stray => layout.row(column => if column == slip.column.name {
+    stray.cell
+  } else {
+    "12"
+  }))
+
+  file = read_file("{layout.header()}\n{rows.join("\n")}\n", each(FileKind.all)) catch _ { return }
+  expect file.scans.size == rows.size
+}
