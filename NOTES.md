@@ -32,7 +32,7 @@
 15. Rounding error aside, no newly fitted model gives a figure to a scan with over four times the Q of
     every calibration scan.
 16. With `--last N`, only a site's N latest samples are counted or compared.
-17. In a file that's accepted, no row is a second header.
+17. In a file that's accepted, no row is a second header, or is lost inside another row's cell.
 
 ## Other rules
 - One bad row refuses the whole file, and the message gives its line. So does a column that isn't
@@ -41,6 +41,10 @@
   characters or in the kind or number of spaces between their words are refused, and so is a name with
   a control character. A name with nothing visible in it is blank. Any other difference makes two names,
   even `A1` and `A 1`, or a hyphen and a dash.
+- A name's quotation marks may be single or double, and have spaces between them. `""` is CSV's empty
+  cell, so it's blank. Other signs, such as `»` or `〃`, are names.
+- A name may begin or end with a line break, but not if it also begins or ends with a comma, as a row
+  that's cut short would. Such a row inside a load's `protein` can't be told from a note.
 - In a file of loads, site names that differ only in case, invisible characters or spaces aren't refused.
   They're one site, even within one load.
 - A sample that's listed at two sites refuses the file. So does one whose site is blank on only some rows.

@@ -42,6 +42,9 @@ refuse such notes and spellings, and one sample at two different sites refuses a
 **A second header refuses any kind of file,** whatever its wavelengths. So no sample can be called `sample`,
 `site` or `protein`, in any spelling. Give each file of loads its own run.
 
+**So do ditto marks for a name:** a sample or site that's nothing but quotation marks, straight or curly, or
+whose quotes take in another row. Write the name out. `Hill "B"` is fine, quoted as CSV requires.
+
 ## Checking a model, and correcting sites
 
 `check MODEL RESULTS [--out NEW] [--max-error POINTS] [--last N]` compares the model's figures with later
@@ -169,8 +172,7 @@ and come from different sites, since each then looks usual beside the others.
 
 The proofs start from the rows and the model as they were read, and end before the answers are printed.
 They don't say that a formula is right, or that a good file is accepted. **Reading is only tested, and has
-known bugs:** ditto marks (`"`)
-for a name can swallow a row, and a Turkish name in capitals can count as another name. See REVIEWS.md.
+a known bug:** a Turkish name in capitals can count as another name. See REVIEWS.md.
 
 Proved of `fit`:
 - All scans with one sample name are kept together, and nothing of another sample is mixed in.
@@ -226,7 +228,7 @@ Checked on every run, by checks that are proved never to be skipped:
 
 Only tested:
 - Reading the CSV and the model file, and handing their contents to the proved code.
-- That a second header refuses the file.
+- That a second header or a ditto mark refuses the file, and that no row is lost inside another's cell.
 - Which spellings are one name, whether to refuse them, to know a learned sample or to find a site's
   correction.
 - That a note in a load's `protein`, or another spelling of its site, refuses no file and changes no answer.

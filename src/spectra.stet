@@ -32,7 +32,8 @@ pub type Problem =
   | blank_sample
   | unprintable_name(Text)
   | bad_protein(Text)
-  | quoted_rows
+  | quoted_rows(column: Text)
+  | ditto_mark(column: Text)
   | bad_absorbance(wavelength: F64, cell: Text)
   | respelled(name: Text, earlier: Text)
   | two_sites(sample: Text)
@@ -52,7 +53,8 @@ BadFile is Shown {
       :blank_sample => "the sample has no name"
       :unprintable_name(name) => "the name {name} has a control character"
       :bad_protein(cell) => "protein must be a percentage above 0 and below 100, and is {cell}"
-      :quoted_rows => "a quotation mark in the protein cell runs on into another row"
+      :quoted_rows(column) => "a quotation mark in the {column} cell runs on into another row"
+      :ditto_mark(column) => "the {column} is only quotation marks; write its name out"
       :bad_absorbance(wavelength, cell) => "the absorbance at {wavelength} isn't a number: {cell}"
       :respelled(name, earlier) => {
         hint: LogLine = "look for capitals, spaces or invisible characters"
@@ -123,11 +125,35 @@ fn read_protein(row: csv.Reader) -> Protein? {
 }
 
 // Two stray quotes, such as ditto marks, make one cell of all that's between them. One load would
-// then be paid by another's spectrum.
-fn check_no_rows_in_protein(row: csv.Reader) {
-  if not (row.get("protein") else "").has('\n') { return }
-  whole_rows = row.row.join(",").lines().count(line => line.count(",") >= row.names.size - 1)
-  if whole_rows > 1 { fail BadFile { line: row.line, problem: :quoted_rows } }
+// then be paid by another's spectrum. The cells are taken in order, to find the first mark's line.
+fn check_quotes(row: csv.Reader) {
+  var line: Int = row.line
+  for position, column in row.names {
+    if not labels.has(column) { continue }
+    cell = row.row[position]
+    is_name = column != "protein"
+    if cell.has('\n') and (has_two_whole_rows(row) or (is_name and has_comma_at_an_end(cell))) {
+      fail BadFile { line, problem: :quoted_rows(column) }
+    }
+
+    if is_name and is_ditto(cell) { fail BadFile { line, problem: :ditto_mark(column) } }
+    line += cell.count("\n")
+  }
+}
+
+fn has_two_whole_rows(row: csv.Reader) -> Bool {
+  row.row.join(",").lines().count(line => line.count(",") >= row.names.size - 1) > 1
+}
+
+// Ditto marks leave one there, even if the row that they take in was cut short.
+fn has_comma_at_an_end(cell: Str) -> Bool {
+  cell.trim().starts_with(",") or cell.trim().ends_with(",")
+}
+
+// The range has the curly quotation marks, single and double.
+fn is_ditto(name: Str) -> Bool {
+  seen = as_seen(name)
+  not seen.is_empty() and seen.chars.all(c => c is ' ' | '"' | '\'' | '\u{2018}'..='\u{201f}')
 }
 
 // The rows below a second header would be read at the first one's wavelengths. Cells go by their
@@ -149,6 +175,7 @@ fn read_scan(row: csv.Reader, columns: [WavelengthColumn], kind: FileKind) -> Sc
   claim if succeeds and kind is :loads { result.protein is none }
 
   line = row.line
+  check_quotes(row)
   if is_header(row) { fail BadFile { line, problem: :second_header } }
 
   sample = read_name(row, "sample")
@@ -160,15 +187,15 @@ fn read_scan(row: csv.Reader, columns: [WavelengthColumn], kind: FileKind) -> Sc
   })
 
   site = read_name(row, "site")
-  protein: Protein? = match kind {
-    :calibration => read_protein(row)
-    :loads => {
-      check_no_rows_in_protein(row)
-      none
-    }
-  }
-
+  protein: Protein? = if kind is :calibration { read_protein(row) } else { none }
   Scan { line, sample, site, protein, absorbances }
+}
+
+// A stray quote may not be noticed until many lines later, so this gives the line of its own row.
+fn next_row(edit reader: csv.Reader) -> Bool {
+  reader.next() catch e {
+    fail BadFile { line: reader.line, problem: :not_csv(e.kind) }
+  }
 }
 
 fn read_rows(text: Str, kind: FileKind) -> Spectra {
@@ -181,7 +208,7 @@ fn read_rows(text: Str, kind: FileKind) -> Spectra {
   columns = wavelength_columns(reader)
 
   var scans = List<Scan>()
-  while reader.next() { scans.push(read_scan(reader, columns, kind)) }
+  while next_row(edit reader) { scans.push(read_scan(reader, columns, kind)) }
   Spectra { wavelengths: columns.map(column => column.wavelength), scans }
 }
 

@@ -63,7 +63,7 @@ test "ditto marks for a protein can't give one load another's spectrum" {
     "protein,sample,850,852\n\"late,A,1,2\nlate\",B,3,4\n",
   )
 
-  expect parse_loads(file) fails BadFile { line: 2, problem: :quoted_rows }
+  expect parse_loads(file) fails BadFile { line: 2, problem: :quoted_rows("protein") }
 }
 
 test "text that isn't UTF-8 is refused, with its line" {
@@ -217,4 +217,37 @@ test "wherever quotes stray, an accepted file has lost no row" (layout: Layout, 
 
   file = read_file("{layout.header()}\n{rows.join("\n")}\n", each(FileKind.all)) catch _ { return }
   expect file.scans.size == rows.size
+}
+
+test "a name of nothing but quotation marks is refused, on the mark's own line" {
+  mark = each(`""""`, `""""""`, "“”", "„", "‘ ’", "'", "\u{200b}”\u{a0}")
+  expect refusal("sample,850\nA,1\n{mark},1\n")
+    == "line 3: the sample is only quotation marks; write its name out"
+  expect parse_loads("sample,protein,site,850\nA,\"late\nwet\",{mark},1\n") fails BadFile {
+    line: 3,
+    problem: :ditto_mark("site"),
+  }
+}
+
+test "ditto marks for a name can't take in a row, even one that's cut short" {
+  expect refusal("sample,850,852,site\nA,1,2,\"\n{each("B,3,4", "B,3")},\"\n")
+    == "line 2: a quotation mark in the site cell runs on into another row"
+  expect parse_loads("sample,850,852\n\",{each("1,2", "1")}\n\",3,4\n") fails BadFile {
+    line: 2,
+    problem: :quoted_rows("sample"),
+  }
+}
+
+test "a lone ditto mark is refused on its own line, and not on that of the next quote" {
+  expect parse("sample,site,850\nA,\",1\nB,North,1\nC,\"Hill\",1\n") fails BadFile { line: 2, .. }
+}
+
+test "a quoted name may hold quotes and commas, or end with a line break" {
+  (cell, name) = each((`"Hill ""B"""`, `Hill "B"`), ("\"Smith, J\n\"", "Smith, J"))
+  scan = parse_loads("sample,850,852,854,site\n{cell},1,2,3,{cell}\n").scans[0]
+  expect scan.sample == name and scan.site == name
+}
+
+test "of two marks that end up in one row, the first gives the line" {
+  expect parse("site,sample,850\n\",A,1\n\",'',1\n") fails BadFile { line: 2, .. }
 }
