@@ -526,7 +526,9 @@ type Level = Int where 0 <= it <= 3
 data SmallRow { site: Level, protein: Level, absorbances: [Level; 5] }
 
 test "tiny and degenerate files give a model or a refusal" (small_rows: List<SmallRow>) {
-  var text = ""
+  // Drawn rows alone seldom give a model.
+  with_signal = "A,0,10,0,1,2,3,4\nB,1,11,0,2,3,4,4\nC,0,12,0,3,4,5,4\nD,1,13,0,4,5,6,4\n"
+  var text: Text = each("", with_signal)
   for i, row in small_rows {
     text.add("{i},{row.site},{10 + row.protein},{row.absorbances.map(a => "{a}").join(",")}\n")
   }
