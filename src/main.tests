@@ -991,3 +991,44 @@ test "loads with ditto marks for a name get no answers" with scenarios {
   file = each(ditto_sites, ditto_sample)
   with_results(() => expect_refused_at(3, run_command("predict model.json -", input: file)))
 }
+
+// t1 is from North. The rest spell Kırıkkale and İzmir in other ways.
+const turkish_loads: [u8] = embed "../test/data/turkish_loads.csv"
+
+const turkish_answers = """
+  sample,scans,result,protein,reason
+  t1,1,estimate,11.45,
+  t2,1,estimate,12.02,site correction -0.309
+  t3,1,estimate,12.02,site correction -0.309
+  t4,1,estimate,11.89,site correction 0.444
+  t5,1,estimate,11.89,site correction 0.444
+
+  """
+
+test "a Turkish site keeps its correction in capitals" with scenarios {
+  with_results(() => {
+    write_file("season.csv", refit_season)
+    expect run_command("check model.json season.csv --last 6 --out corrected.json").exit_code == 0
+    expect run_command("predict corrected.json -", input: turkish_loads)
+      == CommandResult { stdout: turkish_answers }
+  })
+}
+
+// A version of `check` that kept ı and İ apart from i saved this. It also corrects North.
+const turkish_model: [u8] = embed "../test/data/turkish_model.json"
+
+test "so does one in a model that's already saved" with scenarios {
+  with_tool(() => {
+    write_file("older.json", turkish_model)
+    expect run_command("predict older.json -", input: turkish_loads) == CommandResult {
+      stdout: turkish_answers.replace("11.45,", "11.80,site correction 0.355"),
+    }
+  })
+}
+
+test "fit doesn't hold out a Turkish site as two" with scenarios {
+  with_tool(() => {
+    write_file("bad.csv", small.replace("North", "Kırıkkale").replace("South", "KIRIKKALE"))
+    expect_refused_at(9, run_command("fit bad.csv -o m"))
+  })
+}
