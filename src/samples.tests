@@ -97,3 +97,47 @@ test "a name with two spellings is refused" {
     problem: :respelled("NORTH", "North"),
   }
 }
+
+type Language = english | turkish
+type Case = unchanged | upper(Language) | lower(Language) | decomposed
+
+// Turkish pairs i with İ, and ı with I.
+fn recased(name: Str, way: Case) -> Text {
+  match way {
+    :unchanged => name
+    :upper(:english) => unicode.upper(name)
+    :lower(:english) => unicode.lower(name)
+    :upper(:turkish) => unicode.upper(name.replace("i", "İ"))
+    :lower(:turkish) => unicode.lower(name.replace("I", "ı").replace("İ", "i"))
+    :decomposed => unicode.nfd(name)
+  }
+}
+
+// Each row is one letter, in all its forms.
+const alphabet: List<Text> = ["iIıİ", "îÎ", "ịỊ", "íÍ", "sS", "şŞ", "zZ", "żŻ", "eE", "ėĖ"]
+
+type Letter = Int where 0 <= it < 10
+type Form = Int where 0 <= it < 4
+type Word = List<(Letter, Form)> where 1 <= it.size <= 3
+
+fn written(word: Word, way: Case) -> Text {
+  letters = word.map(((letter, form)) => {
+    forms = alphabet[letter].char_list()
+    "{forms[form % forms.size]}"
+  })
+
+  recased(unicode.nfc(letters.join("")), way)
+}
+
+test "a name is one name in any case, by either language's rules" (
+  word: Word,
+  first: Case,
+  second: Case,
+) {
+  expect spectra.name_key(written(word, first)) == spectra.name_key(written(word, second))
+}
+
+test "two names are one just if they have the same letters" (a: Word, b: Word, way: Case) {
+  is_same = a.map(letter => letter.0) == b.map(letter => letter.0)
+  expect (spectra.name_key(written(a, :unchanged)) == spectra.name_key(written(b, way))) == is_same
+}
