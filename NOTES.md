@@ -5,6 +5,9 @@
   if every other cell is a column's name or a number, and the numbers all rise or all fall. That takes a
   load that's named by a number, with a spectrum that has no peak. Rule 8 would have it answered, but rules
   4 and 17 refuse the file, and a refusal pays nobody wrongly. The same goes for a site called `sample`.
+- **Which correction stands if an older model has two for one Turkish site,** such as `Kırıkkale` and
+  `KIRIKKALE`? It's taken to be that of the spelling that was corrected second. The model doesn't say which
+  is fresher, and refusing it would stop a saved model from working. Check such a site again.
 
 ## Rules that must always hold
 1. Repeat scans of one sample are never split between training and testing.

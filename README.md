@@ -39,6 +39,10 @@ model's, in the same order. A load's `protein` may hold any note, quoted as CSV 
 quotes take in another whole row. Among loads, `North` and `north` are one site. `fit` and `check`
 refuse such notes and spellings, and one sample at two different sites refuses any kind of file.
 
+Wherever case is ignored in sample and site names, `I`, `ı`, `İ` and `i` are one letter, since a name doesn't
+say its language. So `Kırıkkale`, `KIRIKKALE` and `Kirikkale` are one name, even in a model that's already
+saved. Other accents still make two names, such as `Muş` and `Mus`.
+
 **A second header refuses any kind of file,** whatever its wavelengths. So no sample can be called `sample`,
 `site` or `protein`, in any spelling. Give each file of loads its own run.
 
@@ -171,8 +175,7 @@ and come from different sites, since each then looks usual beside the others.
 ## What's proved, and what's tested
 
 The proofs start from the rows and the model as they were read, and end before the answers are printed.
-They don't say that a formula is right, or that a good file is accepted. **Reading is only tested, and has
-a known bug:** a Turkish name in capitals can count as another name. See REVIEWS.md.
+They don't say that a formula is right, or that a good file is accepted. **Reading is only tested.**
 
 Proved of `fit`:
 - All scans with one sample name are kept together, and nothing of another sample is mixed in.
@@ -230,7 +233,7 @@ Only tested:
 - Reading the CSV and the model file, and handing their contents to the proved code.
 - That a second header or a ditto mark refuses the file, and that no row is lost inside another's cell.
 - Which spellings are one name, whether to refuse them, to know a learned sample or to find a site's
-  correction.
+  correction, in a new model or an older one.
 - That a note in a load's `protein`, or another spelling of its site, refuses no file and changes no answer.
 - The arithmetic: scatter correction, smoothing, the regression, means, the held-out error, T² and Q,
   and learning their limits. It's compared with published weights and with two other algorithms.

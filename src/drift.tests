@@ -60,6 +60,12 @@ test "each sample counts once, under the first kind that fits" {
   ]
 }
 
+test "a learned sample is known in Turkish capitals" {
+  used = Model { ..uncorrected, learned: ["Işık 1", "ipek"] }
+  results = results_of("IŞIK 1,North,11,{rising}\nİPEK,North,11,{rising}\n")
+  expect tally(used, results).values() == [Tally { site: "North", learned: 2 }]
+}
+
 test "a correction has no say in which samples are compared" {
   (figure, correction, compared) = each((14.75, 0.5, 1), (15.25, -0.5, 0))
   var corrected = Model { ..uncorrected, corrections: Map.of_pairs([("north", correction)]) }

@@ -1020,9 +1020,8 @@ const turkish_model: [u8] = embed "../test/data/turkish_model.json"
 test "so does one in a model that's already saved" with scenarios {
   with_tool(() => {
     write_file("older.json", turkish_model)
-    expect run_command("predict older.json -", input: turkish_loads) == CommandResult {
-      stdout: turkish_answers.replace("11.45,", "11.80,site correction 0.355"),
-    }
+    expect run_command("predict older.json -", input: turkish_loads)
+      == CommandResult { stdout: turkish_answers.replace("11.45,", "11.80,site correction 0.355") }
   })
 }
 

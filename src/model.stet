@@ -68,10 +68,24 @@ NotFinite is Shown {
   fn text(self) -> LogLine { "it holds a number that isn't finite" }
 }
 
+// Older models' keys tell ı and İ from i. If that gave one site two corrections, the later stands.
+fn with_current_keys(saved: Map<Text, Correction>) -> Map<Text, Correction> {
+  // No site loses its correction, and none gets another site's.
+  claim every site, _ in saved { result.has(spectra.name_key(site)) }
+  claim every key, correction in result {
+    any site, own in saved { spectra.name_key(site) == key and identical(own, correction) }
+  }
+
+  var corrections = Map<Text, Correction>()
+  for site, correction in saved { corrections[spectra.name_key(site)] = correction }
+  corrections
+}
+
 pub fn decode(saved: [u8]) -> Model {
   claim if succeeds { result.is_finite() and result.leaves_a_residual() }
 
-  model = json.decode_saved<Model>(saved)
+  var model = json.decode_saved<Model>(saved)
+  model.corrections = with_current_keys(model.corrections)
   if not model.is_finite() { fail NotFinite {} }
   if not model.leaves_a_residual() { fail NothingLeft {} }
   model

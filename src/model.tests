@@ -119,6 +119,14 @@ test "a correction must be a number from -1 to 1" {
   }
 }
 
+test "if an older model has two corrections for what's now one site, the later stands" {
+  older: Map<Text, Correction> =
+    Map.of_pairs([("kırıkkale", 0.25), ("south", 0.125), ("kirikkale", -0.5)])
+  loaded = decode(Model { ..model, corrections: older }.encode())
+  expect loaded.correction(each("Kırıkkale", "KIRIKKALE")) == -0.5
+  expect loaded.correction("South") == 0.125 and loaded.corrections.size == 2
+}
+
 test "a saved model reads back" { expect decode(model.encode()) == model }
 
 test "a damaged model is refused" {

@@ -141,3 +141,12 @@ test "two names are one just if they have the same letters" (a: Word, b: Word, w
   is_same = a.map(letter => letter.0) == b.map(letter => letter.0)
   expect (spectra.name_key(written(a, :unchanged)) == spectra.name_key(written(b, way))) == is_same
 }
+
+// A saved model's corrections are found this way.
+test "a key, new or from an older model, stands for its name" (word: Word, way: Case, rest: Text) {
+  name = written(word, way)
+  expect spectra.name_key(unicode.name_key(name)) == spectra.name_key(name)
+
+  key = spectra.name_key(name + rest)
+  expect spectra.name_key(key) == key
+}

@@ -105,8 +105,21 @@ fn as_seen(name: Str) -> Text {
   unicode.words(visible).join(" ")
 }
 
-// Two spellings of one name have the same key.
-pub fn name_key(name: Str) -> Text { unicode.name_key(as_seen(name)) }
+// In lower case, İ is an i with this mark, which may come after its other accents.
+const dot_above = '\u{307}'
+
+// Two spellings of one name have the same key. The capital of i is İ in Turkish, and I is that of
+// ı. A name doesn't say its language, so all four are one letter.
+pub fn name_key(name: Str) -> Text {
+  var key = "", letter = ' '
+  for c in unicode.nfd(unicode.name_key(as_seen(name))).chars {
+    plain = if c == 'ı' { 'i' } else { c }
+    if unicode.category(plain) is not :nonspacing_mark { letter = plain }
+    if not (letter == 'i' and c == dot_above) { key.push_char(plain) }
+  }
+
+  unicode.nfc(key)
+}
 
 fn read_name(row: csv.Reader, column: Str) -> Text {
   name = unicode.trim(row.get(column) else "")
