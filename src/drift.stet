@@ -65,18 +65,6 @@ spec fn rivals_among(own: MapEntry<Text, Sample>, others: [MapEntry<Text, Sample
   others.count(other => other.value.site == own.value.site)
 }
 
-// From `start` on, a sample has as many rivals among the arrivals as among the samples themselves.
-proof fn same_rivals(entries: [MapEntry<Text, Sample>], arrivals: [Arrival], at: Int, start: Int) {
-  require 0 <= at < start <= entries.size, arrivals.size == entries.size
-  require every i, entry in entries { arrivals[i].site == entry.value.site }
-
-  claim latest.rivals_among(arrivals[at], arrivals[start..])
-    == rivals_among(entries[at], entries[start..])
-  decreases entries.size - start
-
-  if start < entries.size { same_rivals(entries, arrivals, at, start + 1) }
-}
-
 // Names the samples that aren't among the `last` of their site.
 fn too_early(gathered: Samples, last: Int?) -> Set<Text> {
   claim if last is none { result.is_empty() }
@@ -91,18 +79,6 @@ fn too_early(gathered: Samples, last: Int?) -> Set<Text> {
 
   places = last else return Set()
   arrivals = gathered.by_name.map((name, sample) => Arrival { sample: name, site: sample.site })
-
-  // These carry the claims of `set_aside` from the arrivals back to the samples.
-  spec entries = gathered.by_name.entry_list()
-  prove every at, own in entries {
-    arrivals[at].sample == own.key and arrivals[at].site == own.value.site
-  }
-
-  prove every at, own in entries {
-    latest.rivals_among(arrivals[at], arrivals[at + 1..]) == rivals_among(own, entries[at + 1..])
-  } by {
-    same_rivals(entries, arrivals, at, at + 1)
-  }
 
   latest.set_aside(arrivals, places)
 }
