@@ -42,8 +42,8 @@
   `sample`, `site`, `protein` or a wavelength, since it may be a mistyped wavelength.
 - Spaces around a name are dropped. Two sample or site names that differ only in case, in invisible
   characters or in the kind or number of spaces between their words are refused, and so is a name with
-  a control character. A name with nothing visible in it is blank. Any other difference makes two names,
-  even `A1` and `A 1`, or a hyphen and a dash.
+  a control character. A name with nothing visible in it is blank. `I`, `ı`, `İ` and `i` differ only in
+  case. Any other difference makes two names, even `A1` and `A 1`, or a hyphen and a dash.
 - A name's quotation marks may be single or double, and have spaces between them. `""` is CSV's empty
   cell, so it's blank. Other signs, such as `»` or `〃`, are names.
 - A name may begin or end with a line break, but not if it also begins or ends with a comma, as a row
@@ -64,7 +64,6 @@
 - No model is saved if its factors would explain every possible smoothed spectrum, since Q could then
   stop nothing. That takes very few wavelengths, and a narrower `--window` or a lower `--max-factors`
   avoids it. `predict` refuses such a model too. The Q limit is never below 1e-16, so that rounding error can't cross it.
-- A saved model keeps its Q limit, so one from before the limit was capped needs fitting again to get the cap.
 - No model is saved if wild samples make the Q limit more than ten times what it is without them. A
   sample is wild if its held-out error is over eight times the median, with any number of factors. If
   the others alone give no model, the fit stands.

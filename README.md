@@ -44,7 +44,8 @@ say its language. So `Kırıkkale`, `KIRIKKALE` and `Kirikkale` are one name, ev
 saved. Other accents still make two names, such as `Muş` and `Mus`.
 
 **A second header refuses any kind of file,** whatever its wavelengths. So no sample can be called `sample`,
-`site` or `protein`, in any spelling. Give each file of loads its own run.
+`site` or `protein`, in any spelling. A row that's a whole header, with `sample` in its site or protein
+cell, is refused too. Give each file of loads its own run.
 
 **So do ditto marks for a name:** a sample or site that's nothing but quotation marks, straight or curly, or
 whose quotes take in another row. Write the name out. `Hill "B"` is fine, quoted as CSV requires.
@@ -142,7 +143,8 @@ meet it and still let unfamiliar loads through.
 If about half the scans are much noisier than the rest, three deviations reach far above them all. So the
 Q limit is capped at the largest Q of any calibration scan, times 1 + 30 / samples, or times 4 if that's
 less. That's 2.5 times with 20 samples, and 1.25 times with 120. In simulations, the cap took the figure
-from under 1% of ordinary loads, whether the sites were mixed or alike.
+from under 1% of ordinary loads on average, whether the sites were mixed or alike. **A model that was saved
+before the cap keeps its wider limit,** so fit it again if its instruments differ.
 
 **The cap lets through any load whose Q is under it:**
 - All sites share one limit, so contamination that a noisy instrument would hide also passes at a quiet

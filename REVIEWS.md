@@ -1,5 +1,7 @@
 # Reviews
 
+The five bugs below have been fixed, and so has the gap about quoted ditto marks. The other gaps stand.
+
 ## 2027-01-07, at 20120fd
 
 **Tried, with nothing wrong:** 200 shuffled seasons with `--last` against files trimmed by hand; 2,000
