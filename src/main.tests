@@ -177,6 +177,46 @@ test "an error equal to the limit passes, and the limit doesn't change the model
   })
 }
 
+const doubtful_report = """
+  Samples: 21 from 3 sites, in 21 scans of 21 wavelengths
+  Protein: 9.70 to 14.10%
+  Factors: 4
+  Error at held-out sites: 0.303 points of protein
+
+  factors  error
+        0  1.329
+        1  0.799
+        2  0.487
+        3  0.352
+        4  0.303  chosen
+        5  0.312
+        6  0.452
+
+  site   samples  error    bias
+  North        7  0.254   0.201
+  South        7  0.426  -0.310
+  East         7  0.170  -0.056
+
+  Samples to recheck (the model includes them):
+    E2: spectrum has features that the calibration lacks
+    S3: the laboratory says 14.00, but it reads as 13.00
+  An odd spectrum can let loads that are less odd get a figure.
+  If it's a bad scan or contaminated grain, remove it and fit again.
+
+  """
+
+test "fit's report names an odd spectrum and a misread sample" with scenarios {
+  doubtful = small
+    .replace("S3,South,13.0,", "S3,South,14.0,")
+    .replace("1.7446,1.7772,1.8173,", "1.7446,1.7792,1.8193,")
+
+  with_tool(() => {
+    write_file("doubtful.csv", doubtful)
+    expect run_command("fit doubtful.csv --out m --window 7 --max-factors 6 --max-error 0.5")
+      == CommandResult { stdout: doubtful_report }
+  })
+}
+
 test "the other refusals come before the limit" with scenarios {
   var rng = random.stream(1, 4)
   (foreign, result, reason) = each(
@@ -234,6 +274,15 @@ test "a bad command line or a missing file exits with 2" with scenarios {
     expect read_file("known.csv") == known and read_file("m") is none
     expect run_command("fit none.csv -o m")
       == CommandResult { exit_code: 2, stderr: "protein: \"none.csv\": no such file or folder\n" }
+  })
+}
+
+test "fit won't write over the spectra" with scenarios {
+  with_tool(() => {
+    result = run_command("fit small.csv --out ./small.csv")
+    expect result.exit_code == 2 and result.stdout == ""
+    expect result.stderr.contains("--out would overwrite the spectra")
+    expect scenarios.read_file_bytes("small.csv") == small
   })
 }
 
@@ -626,6 +675,50 @@ test "check prints nothing for results that it refuses" with scenarios {
   with_results(() => {
     write_file("bad.csv", later.replace(good, bad))
     expect run_command("check model.json bad.csv") == refused("bad.csv: {reason}")
+  })
+}
+
+test "fit reports a flat scan, where check reports the sample's later result" with scenarios {
+  ordinary = small_loads.utf8_lossy().lines()[1].trim_prefix("t1,,,")
+  file = concat([small, "X,East,12.0{",2.0".repeat(21)}\nX,East,12.5,{ordinary}\n"])
+  with_results(() => {
+    before = read_file("model.json")
+    write_file("bad.csv", file)
+    expect run_command("fit bad.csv --out model.json")
+      == refused("bad.csv: line 23: the spectrum is flat")
+    expect run_command("check model.json bad.csv --out model.json")
+      == refused("bad.csv: line 24: sample X has another protein result on an earlier line")
+    expect read_file("model.json") == before
+  })
+}
+
+// t1's scans are of two wheats, and load 17 has "sample" for its note.
+const awkward_loads: [u8] = embed "../test/data/awkward_loads.csv"
+
+const awkward_answers = """
+  sample,scans,result,protein,reason
+  t1,2,laboratory,,repeat scans disagree
+  t2,1,estimate,13.43,
+  t3,1,laboratory,,flat spectrum
+  "'=1+1","1","estimate","11.60",""
+  17,1,estimate,13.43,
+  t4,1,laboratory,,spectrum is too far from the calibration samples
+
+  """
+
+test "predict gives each awkward load its own answer" with scenarios {
+  with_results(() => {
+    expect run_command("predict model.json -", input: awkward_loads)
+      == CommandResult { stdout: awkward_answers }
+  })
+}
+
+test "predict refuses a file whose last wavelength differs" with scenarios {
+  with_results(() => {
+    shifted = small_loads.replace(",1050\n", ",1050.5\n")
+    result = run_command("predict model.json -", input: shifted)
+    expect result.exit_code == 1 and result.stdout == ""
+    expect result.stderr.contains("number 21 is 1050.5, and the model's is 1050")
   })
 }
 
@@ -1022,6 +1115,27 @@ test "so does one in a model that's already saved" with scenarios {
     write_file("older.json", turkish_model)
     expect run_command("predict older.json -", input: turkish_loads)
       == CommandResult { stdout: turkish_answers.replace("11.45,", "11.80,site correction 0.355") }
+  })
+}
+
+// One scan, at Kırıkkale, KIRIKKALE and North.
+const twice_corrected_loads: [u8] = embed "../test/data/twice_corrected_loads.csv"
+
+test "of an older model's two corrections for one site, predict adds the later" with scenarios {
+  twice_corrected =
+    older_model.replace(`"window"`, `"corrections":{"kırıkkale":0.25,"kirikkale":-0.5},"window"`)
+
+  with_tool(() => {
+    write_file("older.json", twice_corrected)
+    expect run_command("predict older.json -", input: twice_corrected_loads) == CommandResult {
+      stdout: """
+        sample,scans,result,protein,reason
+        t1,1,estimate,11.10,site correction -0.500
+        t2,1,estimate,11.10,site correction -0.500
+        t3,1,estimate,11.60,
+
+        """,
+    }
   })
 }
 
