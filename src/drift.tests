@@ -1,6 +1,7 @@
 import random
+import ./bad_file { BadFile, Problem }
 import ./pls { Factor, Regression }
-import ./spectra { BadFile }
+import ./spectra
 import ./verdict { Limits }
 
 // It reads a rising spectrum as exactly 12, and gives a falling or a flat one no figure.
@@ -99,13 +100,13 @@ test "a sample takes one place, as late as its first row, and keeps all its scan
 test "results are read as strictly as a calibration, even a sample that isn't compared" {
   (name, scan) = each(("A", rising), ("A", flat), ("K2", rising))
   (second, expected) = each(
-    ("{name},North,", spectra.Problem.no_protein),
-    ("{name},North,13", spectra.Problem.two_proteins(name)),
-    ("{name},South,12", spectra.Problem.two_sites(name)),
-    ("{name.lower_ascii()},North,12", spectra.Problem.respelled(name.lower_ascii(), name)),
-    ("B,north,12", spectra.Problem.respelled("north", "North")),
-    ("Müller 1,,12", spectra.Problem.no_site),
-    ("Müller 1,North,", spectra.Problem.no_protein),
+    ("{name},North,", Problem.no_protein),
+    ("{name},North,13", Problem.two_proteins(name)),
+    ("{name},South,12", Problem.two_sites(name)),
+    ("{name.lower_ascii()},North,12", Problem.respelled(name.lower_ascii(), name)),
+    ("B,north,12", Problem.respelled("north", "North")),
+    ("Müller 1,,12", Problem.no_site),
+    ("Müller 1,North,", Problem.no_protein),
   )
 
   results = results_of("{name},North,12,{scan}\n{second},{scan}\n")

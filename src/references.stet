@@ -1,9 +1,10 @@
 // The samples that have laboratory results, and how they're split between training and testing.
 
+import ./bad_file { BadFile }
 import ./preprocess { Preprocessor }
 import ./rows { Row, mean_row }
 import ./samples { Sample, Samples }
-import ./spectra { BadFile, Protein, Scan }
+import ./spectra { Protein, Scan }
 
 pub data Reference {
   name: Text,

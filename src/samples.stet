@@ -1,6 +1,7 @@
 // Gathers the repeat scans of each sample, which are the rows that have its name.
 
-import ./spectra { BadFile, Scan }
+import ./bad_file { BadFile }
+import ./spectra { Scan }
 
 pub data Sample { site: Text, scans: List<Scan> }
 
