@@ -2,11 +2,12 @@
 
 import ./latest { Arrival }
 import ./model { Correction, Model }
+import ./names { name_key }
 import ./preprocess { Preprocessor }
 import ./references
 import ./rows { mean, sum_of_squares }
 import ./samples { Sample, Samples }
-import ./spectra { Spectra, name_key }
+import ./spectra { Spectra }
 
 pub const fewest_compared = 5
 

@@ -1,6 +1,7 @@
 // A finished calibration, and the answers that it gives for new loads.
 
 import json { Json }
+import ./names { name_key }
 import ./pls { Reading, Regression }
 import ./preprocess { Preprocessor, Window }
 import ./samples
@@ -71,13 +72,13 @@ NotFinite is Shown {
 // Older models' keys tell ı and İ from i. If that gave one site two corrections, the later stands.
 fn with_current_keys(saved: Map<Text, Correction>) -> Map<Text, Correction> {
   // No site loses its correction, and none gets another site's.
-  claim every site, _ in saved { result.has(spectra.name_key(site)) }
+  claim every site, _ in saved { result.has(name_key(site)) }
   claim every key, correction in result {
-    any site, own in saved { spectra.name_key(site) == key and identical(own, correction) }
+    any site, own in saved { name_key(site) == key and identical(own, correction) }
   }
 
   var corrections = Map<Text, Correction>()
-  for site, correction in saved { corrections[spectra.name_key(site)] = correction }
+  for site, correction in saved { corrections[name_key(site)] = correction }
   corrections
 }
 
@@ -159,9 +160,7 @@ pub fn Model.uncorrected(self) -> Model {
   Model { ..self, corrections: Map() }
 }
 
-pub fn Model.correction(self, site: Str) -> Correction {
-  @corrections.get(spectra.name_key(site)) else 0.0
-}
+pub fn Model.correction(self, site: Str) -> Correction { @corrections.get(name_key(site)) else 0.0 }
 
 fn Model.correct(self, verdict: Verdict, site: Str) -> Verdict {
   // A laboratory request stands, with its reason.

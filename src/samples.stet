@@ -1,6 +1,7 @@
 // Gathers the repeat scans of each sample, which are the rows that have its name.
 
 import ./bad_file { BadFile }
+import ./names { Spellings }
 import ./spectra { Scan }
 
 pub data Sample { site: Text, scans: List<Scan> }
@@ -47,17 +48,10 @@ pub fn gather(scans: [Scan]) -> Samples {
   Samples { by_name }
 }
 
-// Taking "a1" and "A1" for two names could split one sample or site, and taking them for one could
-// mix two growers' loads. So neither is guessed.
 fn check_spellings(scans: [Scan]) {
-  var samples = Map<Text, Text>(), sites = Map<Text, Text>()
+  var samples = Spellings(), sites = Spellings()
   for scan in scans {
-    check_spelling(edit samples, scan.sample, scan.line)
-    check_spelling(edit sites, scan.site, scan.line)
+    samples.refuse_respelling(scan.sample, scan.line)
+    sites.refuse_respelling(scan.site, scan.line)
   }
-}
-
-fn check_spelling(edit spellings: Map<Text, Text>, name: Str, line: Int) {
-  earlier = spellings.get_or_insert(spectra.name_key(name), name)
-  if earlier != name { fail BadFile { line, problem: :respelled(name, earlier) } }
 }

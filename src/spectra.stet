@@ -1,8 +1,8 @@
 // Reads a CSV file of spectra, which has a row for each scan and a column for each wavelength.
 
 import csv
-import unicode
 import ./bad_file { BadFile }
+import ./names { Spellings, name_key }
 import ./preprocess
 
 // A laboratory result, as a percentage of the grain's weight.
@@ -46,42 +46,6 @@ fn wavelength_columns(header: csv.Reader) -> List<WavelengthColumn> {
   columns
 }
 
-// A name's words, with one plain space between them. Pasting can bring in a no-break space, a
-// zero-width one or a soft hyphen, which nobody would see in the file.
-fn as_seen(name: Str) -> Text {
-  var visible = ""
-  for c in name.chars {
-    if not unicode.is_default_ignorable(c) { visible.push_char(c) }
-  }
-
-  unicode.words(visible).join(" ")
-}
-
-// In lower case, İ is an i with this mark, which may come after its other accents.
-const dot_above = '\u{307}'
-
-// Two spellings of one name have the same key. The capital of i is İ in Turkish, and I is that of
-// ı. A name doesn't say its language, so all four are one letter.
-pub fn name_key(name: Str) -> Text {
-  var key = "", letter = ' '
-  for c in unicode.nfd(unicode.name_key(as_seen(name))).chars {
-    plain = if c == 'ı' { 'i' } else { c }
-    if unicode.category(plain) is not :nonspacing_mark { letter = plain }
-    if not (letter == 'i' and c == dot_above) { key.push_char(plain) }
-  }
-
-  unicode.nfc(key)
-}
-
-fn read_name(row: csv.Reader, column: Str) -> Text {
-  name = unicode.trim(row.get(column) else "")
-  if name.chars.any(c => c.is_unsafe_to_print()) {
-    fail BadFile { line: row.line, problem: :unprintable_name(name) }
-  }
-
-  if as_seen(name).is_empty() { "" } else { name }
-}
-
 fn read_protein(row: csv.Reader) -> Protein? {
   cell = (try row.get("protein")).trim()
   if cell.is_empty() { return none }
@@ -117,7 +81,7 @@ fn has_comma_at_an_end(cell: Str) -> Bool {
 
 // The range has the curly quotation marks, single and double.
 fn is_ditto(name: Str) -> Bool {
-  seen = as_seen(name)
+  seen = names.as_seen(name)
   not seen.is_empty() and seen.chars.all(c => c is ' ' | '"' | '\'' | '\u{2018}'..='\u{201f}')
 }
 
@@ -143,7 +107,7 @@ fn read_scan(row: csv.Reader, columns: [WavelengthColumn], kind: FileKind) -> Sc
   check_quotes(row)
   if is_header(row) { fail BadFile { line, problem: :second_header } }
 
-  sample = read_name(row, "sample")
+  sample = names.from_cell(row.get("sample") else "", line)
   if sample.is_empty() { fail BadFile { line, problem: :blank_sample } }
 
   absorbances = columns.map(column => {
@@ -151,7 +115,7 @@ fn read_scan(row: csv.Reader, columns: [WavelengthColumn], kind: FileKind) -> Sc
     cell.to_float() else fail BadFile { line, problem: :bad_absorbance(column.wavelength, cell) }
   })
 
-  site = read_name(row, "site")
+  site = names.from_cell(row.get("site") else "", line)
   protein: Protein? = if kind is :calibration { read_protein(row) } else { none }
   Scan { line, sample, site, protein, absorbances }
 }
@@ -202,10 +166,7 @@ pub fn parse_loads(contents: [u8]) -> Spectra {
     every scan in result.scans { scan.protein is none }
   }
 
-  var loads = read_file(contents, :loads), sites = Map<Text, Text>()
-  for edit scan in loads.scans {
-    scan.site = sites.get_or_insert(name_key(scan.site), scan.site)
-  }
-
+  var loads = read_file(contents, :loads), sites = Spellings()
+  for edit scan in loads.scans { scan.site = sites.first_of(scan.site) }
   loads
 }
