@@ -1,6 +1,6 @@
 // Compares a model's figures with later laboratory results, and decides which sites to correct.
 
-import ./latest { Arrival }
+import ./latest
 import ./model { Correction, Model }
 import ./names { name_key }
 import ./preprocess { Preprocessor }
@@ -61,29 +61,6 @@ NoSamples is Shown {
   fn text(self) -> LogLine { "there are no samples" }
 }
 
-// Only samples of its own site compete with a sample, and all of them do.
-spec fn rivals_among(own: MapEntry<Text, Sample>, others: [MapEntry<Text, Sample>]) -> Int {
-  others.count(other => other.value.site == own.value.site)
-}
-
-// Names the samples that aren't among the `last` of their site.
-fn too_early(gathered: Samples, last: Int?) -> Set<Text> {
-  claim if last is none { result.is_empty() }
-
-  // A sample is set aside just if its later rivals fill the places.
-  claim if last is some(places) {
-    entries = gathered.by_name.entry_list()
-    every at, own in entries {
-      result.has(own.key) == (rivals_among(own, entries[at + 1..]) >= places)
-    }
-  }
-
-  places = last else return Set()
-  arrivals = gathered.by_name.map((name, sample) => Arrival { sample: name, site: sample.site })
-
-  latest.set_aside(arrivals, places)
-}
-
 // The tallies are by the `name_key` of the site, in order of first appearance.
 fn tally(model: Model, results: Spectra, last: Int? = none) -> Map<Text, Tally> {
   claim if succeeds {
@@ -112,7 +89,7 @@ fn tally(model: Model, results: Spectra, last: Int? = none) -> Map<Text, Tally> 
 
   // No sample that's set aside is compared.
   claim if succeeds {
-    aside = too_early(samples.gather(results.scans), last)
+    aside = latest.set_aside(samples.gather(results.scans), last)
     every _, counts in result {
       every comparison in counts.compared { not aside.has(comparison.sample) }
     }
@@ -126,7 +103,7 @@ fn tally(model: Model, results: Spectra, last: Int? = none) -> Map<Text, Tally> 
   // Each sample counts once, however often it was scanned, unless it's set aside.
   claim if succeeds {
     all = samples.gather(results.scans)
-    aside = too_early(all, last)
+    aside = latest.set_aside(all, last)
     result.values().sum(counts => counts.total())
       == all.by_name.entry_list().count(entry => not aside.has(entry.key))
   }
@@ -137,7 +114,7 @@ fn tally(model: Model, results: Spectra, last: Int? = none) -> Map<Text, Tally> 
   preprocessor = Preprocessor(model.wavelengths, model.window)
   learned = Set.of(model.learned.map(name => name_key(name)))
   gathered = samples.gather(results.scans)
-  aside = too_early(gathered, last)
+  aside = latest.set_aside(gathered, last)
   var tallies = Map<Text, Tally>()
   for name, sample in gathered.by_name {
     invariant tallies.values().sum(counts => counts.total())

@@ -1,34 +1,38 @@
-// Decides which of a season's samples are too early for their site to be judged on.
+// The rule of `check --last N`: each site keeps its N latest samples, and the rest are set aside.
 
-// All that has a say in that. A sample's spectrum and result have none, and nor has the model.
-pub data Arrival { sample: Text, site: Text }
+import ./samples { Sample, Samples }
 
-// How many of `others` compete with `own` for a place.
-pub spec fn rivals_among(own: Arrival, others: [Arrival]) -> Int {
-  others.count(other => other.site == own.site)
+// How many of these samples are from this site.
+spec fn count_from(site: Str, entries: [MapEntry<Text, Sample>]) -> Int {
+  entries.count(entry => entry.value.site == site)
 }
 
-// Takes the samples from oldest to newest, and names those that get none of their site's `places`.
-pub fn set_aside(arrivals: [Arrival], places: Int) -> Set<Text> {
-  // A sample is set aside just if later ones of its own site fill the places.
-  claim every at, arrival in arrivals {
-    if rivals_among(arrival, arrivals[at + 1..]) >= places { result.has(arrival.sample) }
-  }
+// Names the samples that aren't among the `last` of their site. Only their order and their sites
+// have a say. A sample's spectrum and result have none, and nor has the model.
+pub fn set_aside(gathered: Samples, last: Int?) -> Set<Text> {
+  claim if last is none { result.is_empty() }
+  claim every name in result { gathered.by_name.has(name) }
 
-  claim every name in result {
-    any at, arrival in arrivals {
-      arrival.sample == name and rivals_among(arrival, arrivals[at + 1..]) >= places
+  // A sample is set aside just if its own site has enough later ones to fill the places.
+  spec entries = gathered.by_name.entry_list()
+  claim if last is some(places) {
+    every at, own in entries {
+      result.has(own.key) == (count_from(own.value.site, entries[at + 1..]) >= places)
     }
   }
 
+  places = last else return Set()
+  oldest_first = gathered.by_name.map((name, sample) => (copy name, copy sample.site))
   var later = Map<Text, Int>(), aside = Set<Text>()
-  for at, arrival in reverse arrivals {
-    invariant every site: Text {
-      (later.get(site) else 0) == arrivals[at..].count(other => other.site == site)
+  for at, (name, site) in reverse oldest_first {
+    invariant every other: Text {
+      (later.get(other) else 0) == count_from(other, entries[at..])
     }
 
-    if (later.get(arrival.site) else 0) >= places { aside.add(arrival.sample) }
-    later.increment(arrival.site)
+    invariant every i in 0..at { not aside.has(entries[i].key) }
+
+    if (later.get(site) else 0) >= places { aside.add(name) }
+    later.increment(site)
   }
 
   aside

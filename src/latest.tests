@@ -1,7 +1,7 @@
 // A name's first letter is its site.
 fn kept_of(names: Str, places: Int) -> Text {
-  arrivals = names.words().map(name => Arrival { sample: name, site: name[..1] })
-  aside = set_aside(arrivals, places)
+  rows = names.words().map(name => "{name},{name[..1]},1\n")
+  aside = set_aside(samples.gather_rows(rows.join("")), places)
   names.words().filter(name => not aside.has(name)).join(" ")
 }
 
