@@ -1,5 +1,7 @@
 // Compares a model's figures with later laboratory results, and decides which sites to correct.
 
+part proofs/drift
+
 import ./latest
 import ./model { Correction, Model }
 import ./names { name_key }
@@ -111,27 +113,19 @@ fn tally(model: Model, results: Spectra, last: Int? = none) -> Map<Text, Tally> 
   model.check_wavelengths(results.wavelengths)
   if results.scans.is_empty() { fail NoSamples {} }
 
+  gathered = samples.gather(results.scans)
+  count_by_site(model, gathered, latest.set_aside(gathered, last))
+}
+
+// Counts each sample that isn't set aside once, as learned, as compared or as for the laboratory.
+fn count_by_site(model: Model, gathered: Samples, aside: Set<Text>) -> Map<Text, Tally> {
   preprocessor = Preprocessor(model.wavelengths, model.window)
   learned = Set.of(model.learned.map(name => name_key(name)))
-  gathered = samples.gather(results.scans)
-  aside = latest.set_aside(gathered, last)
   var tallies = Map<Text, Tally>()
   for name, sample in gathered.by_name {
-    invariant tallies.values().sum(counts => counts.total())
-        + _rest.entry_list().count(entry => not aside.has(entry.key))
-      == gathered.by_name.entry_list().count(entry => not aside.has(entry.key))
-    invariant every done, source in gathered.by_name {
-      _rest.has(done)
-        or (source.site != "" and every scan in source.scans { scan.protein is not none })
-    }
-
-    invariant every key, counts in tallies {
-      every comparison in counts.compared {
-        gathered.by_name.get(comparison.sample) is some(source)
-          and name_key(source.site) == key
-          and comparison.is_made_from(source, model)
-      }
-    }
+    invariant is_counted_so_far(tallies, gathered, aside, _rest)
+    invariant has_results_so_far(gathered, _rest)
+    invariant compares_rightly(tallies, gathered, aside, model)
 
     // A sample that's set aside can still refuse the file, and still sets the sites' order.
     protein = references.laboratory_result(sample)
@@ -271,49 +265,4 @@ pub fn corrected(model: Model, findings: [Finding]) -> Model {
   }
 
   Model { ..model, corrections }
-}
-
-// A sample that isn't compared is counted, and has no other effect.
-pub proof fn only_compared_samples_matter(a: Tally, b: Tally, present: Correction, max_error: F64) {
-  require identical(a.compared, b.compared)
-  claim identical(a.finding(present, max_error).bias, b.finding(present, max_error).bias)
-  claim identical(
-    a.finding(present, max_error).correction,
-    b.finding(present, max_error).correction,
-  )
-}
-
-// Each site is saved with the correction that's reported for it.
-pub proof fn saves_what_it_reports(model: Model, results: Spectra, max_error: F64, last: Int?) {
-  claim if check(model, results, max_error, last) returns findings {
-    every finding in findings {
-      identical(corrected(model, findings).correction(finding.site), finding.correction)
-    }
-  }
-}
-
-// Checking the same results again, with the model that was saved, changes no correction.
-pub proof fn checking_again_changes_nothing(
-  model: Model,
-  results: Spectra,
-  max_error: F64,
-  last: Int?,
-) {
-  claim if check(model, results, max_error, last) returns first
-      and check(corrected(model, first), results, max_error, last) returns second {
-    every finding in second { finding.status is not :biased }
-  }
-
-  if check(model, results, max_error, last) returns first {
-    saves_what_it_reports(model, results, max_error, last)
-
-    // The second check counts the same samples, since only the corrections differ.
-    prove identical(corrected(model, first).uncorrected(), model.uncorrected())
-
-    // A site that was corrected now has a bias of 0, and any other is judged as before.
-    prove every counts in tally(model.uncorrected(), results, last).values() {
-      counts.finding(corrected(model, first).correction(counts.site), max_error).status
-        is not :biased
-    }
-  }
 }
