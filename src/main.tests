@@ -3,22 +3,55 @@ import unicode
 import server/scenarios { CommandResult, check_all_or_nothing, read_file, run_command, write_file }
 import ./wheat { Grain }
 
+// Five sites of twelve samples, each scanned twice at 51 wavelengths.
 const known: Text = wheat.calibration_file(1)
 
 // Three sites of seven samples, at 21 wavelengths.
 const small: [u8] = embed "../test/data/small.csv"
 
+// Later results for a model of small.csv, with a site of each status.
+const results: [u8] = embed "../test/data/results.csv"
+
+// Five more from North, which has drifted further.
+const later: [u8] = embed "../test/data/later.csv"
+
+// North drifts late, and Hill's latest two get no figures. South's b4 is scanned three times, and
+// its b1 again on the last row.
+const season: [u8] = embed "../test/data/season.csv"
+
+const known_fit = calibration.calibrate(spectra.parse(known), 11, 3)
+const small_fit = calibration.calibrate(spectra.parse(small), 11, 6)
+
+// Runs the scene on a machine that has the program and these files.
 fn with_tool(scene: fn()) {
+  known_model = known_fit.model.encode()
+  small_model = small_fit.model.encode()
   files: [(Str, [u8])] = [
     ("known.csv", known),
+    ("known.json", known_model),
     ("small.csv", small),
+    ("small.json", small_model),
+    ("results.csv", results),
+    ("later.csv", later),
+    ("season.csv", season),
     ("old.json", "an earlier model"),
   ]
+
   scenarios.run(main, autostart: false, files: files, scene)
 }
 
+// What a command gives if it refuses a file with exactly this message.
 fn refused(message: Str) -> CommandResult {
   CommandResult { exit_code: 1, stderr: "protein: {message}\n" }
+}
+
+// The same, for a message of which only these words matter.
+fn expect_refused(result: CommandResult, words: Str) {
+  expect result.exit_code == 1 and result.stdout == "" and result.stderr.contains(words)
+}
+
+fn expect_bad_command_line(result: CommandResult, words: Str) {
+  expect result.exit_code == 2 and result.stdout == "" and result.stderr.contains(words)
 }
 
 const expected_report = """
@@ -162,8 +195,7 @@ const small_report = """
   """
 
 test "an error equal to the limit passes, and the limit doesn't change the model" with scenarios {
-  fitted = calibration.calibrate(spectra.parse(small), 11, 6)
-  error = fitted.errors[4]
+  error = small_fit.errors[4]
   just_below = F64.from_bits(error.bits() - 1)
   with_tool(() => {
     expect run_command("fit small.csv -o m --max-factors 6 --max-error {just_below}")
@@ -172,7 +204,7 @@ test "an error equal to the limit passes, and the limit doesn't change the model
     for option in ["", "--max-error {error}", "--max-error 1e300"] {
       expect run_command("fit small.csv -o m --max-factors 6 {option}")
         == CommandResult { stdout: small_report }
-      expect read_file("m") == fitted.model.encode()
+      expect read_file("m") == small_fit.model.encode()
     }
   })
 }
@@ -253,8 +285,7 @@ test "a refusal for the error names every misread sample, however many" with sce
 test "the limit is a finite number above 0" with scenarios {
   limit = each("0", "-0", "-1", "nan", "inf", "Infinity", "1e999", "1e-999", "0,4", "x", "")
   with_tool(() => {
-    result = run_command("fit small.csv -o m --max-error={limit}")
-    expect result.exit_code == 2 and result.stdout == "" and result.stderr.contains("--max-error")
+    expect_bad_command_line(run_command("fit small.csv -o m --max-error={limit}"), "--max-error")
     expect read_file("m") is none
   })
 }
@@ -280,8 +311,7 @@ test "a bad command line or a missing file exits with 2" with scenarios {
 test "fit won't write over the spectra" with scenarios {
   with_tool(() => {
     result = run_command("fit small.csv --out ./small.csv")
-    expect result.exit_code == 2 and result.stdout == ""
-    expect result.stderr.contains("--out would overwrite the spectra")
+    expect_bad_command_line(result, "--out would overwrite the spectra")
     expect scenarios.read_file_bytes("small.csv") == small
   })
 }
@@ -323,8 +353,9 @@ fn expect_honest_exit_codes(command: Str, out: Str, finished: Str, stays_broken:
 test "whichever disk call fails, exit code 2 means that --out is as it was" with scenarios {
   out = each("old.json", "new.json")
   stays_broken = each(false, true)
-  fitted = calibration.calibrate(spectra.parse(small), 11, 15).model.encode()
-  with_tool(() => expect_honest_exit_codes("fit small.csv", out, fitted, stays_broken))
+  fitted = small_fit.model.encode()
+  command = "fit small.csv --max-factors 6"
+  with_tool(() => expect_honest_exit_codes(command, out, fitted, stays_broken))
 }
 
 test "a disk that fails once the model is in place gives exit code 3" with scenarios {
@@ -347,20 +378,13 @@ test "a fit whose report can't be printed saves nothing" with scenarios {
   })
 }
 
-fn loads() -> Text {
+fn two_loads() -> Text {
   var rng = random.new(1)
   wheat.loads_file([Grain { protein: 11.0 }, Grain { protein: 11.0, foreign: 1.0 }], edit rng)
 }
 
-fn with_model(scene: fn()) {
-  saved = calibration.calibrate(spectra.parse(known), 11, 3).model.encode()
-  trucks = loads()
-  files: [(Str, [u8])] = [("model.json", saved), ("loads.csv", trucks)]
-  scenarios.run(main, autostart: false, files: files, scene)
-}
-
 test "predict answers for each load in a file or on standard input" with scenarios {
-  with_model(() => {
+  with_tool(() => {
     answered = CommandResult {
       stdout: """
         sample,scans,result,protein,reason
@@ -370,8 +394,9 @@ test "predict answers for each load in a file or on standard input" with scenari
         """,
     }
 
-    expect run_command("predict model.json loads.csv") == answered
-    expect run_command("predict model.json -", input: loads()) == answered
+    write_file("loads.csv", two_loads())
+    expect run_command("predict known.json loads.csv") == answered
+    expect run_command("predict known.json -", input: two_loads()) == answered
   })
 }
 
@@ -397,8 +422,8 @@ test "a truck gets a figure just if its scans are of one clean wheat" (arrivals:
     trucks.get_or_insert(truck, []).push(kind)
   }
 
-  with_model(() => {
-    rows = run_command("predict model.json -", input: file).stdout.lines().map(line => "{line}")
+  with_tool(() => {
+    rows = run_command("predict known.json -", input: file).stdout.lines().map(line => "{line}")
     expect rows.size == trucks.size + 1
     for at, entry in trucks.entry_list() {
       row = rows[at + 1]
@@ -445,7 +470,6 @@ fn predict_labeled(labels: [Text]) -> CommandResult {
     file.add("{label},{lines[i + 1].cut_text(",,,").1 else panic("a row")}\n")
   }
 
-  write_file("small.json", calibration.calibrate(spectra.parse(small), 11, 6).model.encode())
   run_command("predict small.json -", input: file)
 }
 
@@ -506,8 +530,8 @@ test "a load at two sites, or any other bad row, still refuses the file" with sc
 
   with_tool(() => {
     result = predict_labeled(["t1,North,", "t2,North,", label])
-    expect result.exit_code == 1 and result.stdout == ""
-    expect result.stderr.contains("line 4: ") and result.stderr.contains(reason)
+    expect_refused(result, reason)
+    expect result.stderr.contains("line 4: ")
   })
 }
 
@@ -519,20 +543,19 @@ test "fit still refuses a note for a protein, and a site in other capitals" with
 
   with_tool(() => {
     write_file("bad.csv", small.replace("N2,North,11.2,", row))
-    result = run_command("fit bad.csv -o m")
-    expect result.exit_code == 1 and result.stderr.contains(reason)
+    expect_refused(run_command("fit bad.csv -o m"), reason)
   })
 }
 
 test "predict answers for no load if the wavelengths differ" with scenarios {
-  with_model(() => {
-    write_file("shifted.csv", loads().replace("sample,850,854,", "sample,850,854.5,"))
-    expect run_command("predict model.json shifted.csv") == refused(
+  with_tool(() => {
+    write_file("shifted.csv", two_loads().replace("sample,850,854,", "sample,850,854.5,"))
+    expect run_command("predict known.json shifted.csv") == refused(
       "shifted.csv: the wavelengths differ from the model's: number 2 is 854.5, and the model's is 854"
     )
 
     write_file("short.csv", "sample,850,854\nA,1,2\n")
-    expect run_command("predict model.json short.csv") == refused(
+    expect run_command("predict known.json short.csv") == refused(
       "short.csv: the wavelengths differ from the model's: there are 2, and the model has 51"
     )
   })
@@ -559,7 +582,7 @@ const blind_model = """
   """
 
 test "predict refuses a saved model that leaves Q nothing to measure" with scenarios {
-  with_model(() => {
+  with_tool(() => {
     write_file("blind.json", blind_model)
     contaminated = "sample,870,910,950,990,1030\nA,2.11495,2.36308,2.53569,2.79973,2.73996\n"
     expect run_command("predict blind.json -", input: contaminated) == refused(
@@ -569,7 +592,7 @@ test "predict refuses a saved model that leaves Q nothing to measure" with scena
 }
 
 test "predict refuses a model whose mean protein isn't finite" with scenarios {
-  fitted = calibration.calibrate(spectra.parse(small), 11, 6).model
+  fitted = small_fit.model
   damaged = fitted.encode().replace(
     "\"mean_protein\":{fitted.regression.mean_protein}",
     "\"mean_protein\":\"{each("NaN", "Infinity")}\"",
@@ -591,18 +614,13 @@ test "predict refuses a model whose correction is too large" with scenarios {
 }
 
 test "predict refuses a file that isn't a model" with scenarios {
-  with_model(() => {
+  with_tool(() => {
+    write_file("loads.csv", two_loads())
     result = run_command("predict loads.csv loads.csv")
-    expect result.exit_code == 1 and result.stdout == ""
+    expect_refused(result, "not a usable model")
     expect result.stderr.starts_with("protein: loads.csv: not a usable model: ")
   })
 }
-
-// Later results for a model of small.csv, with a site of each status.
-const results: [u8] = embed "../test/data/results.csv"
-
-// Five more from North, which has drifted further.
-const later: [u8] = embed "../test/data/later.csv"
 
 const findings_header = "site,learned,laboratory,compared,bias,spread,status,correction,recheck"
 
@@ -619,40 +637,34 @@ const first_findings = """
 
   """
 
-fn with_results(scene: fn()) {
-  saved = calibration.calibrate(spectra.parse(small), 11, 6).model.encode()
-  files: [(Str, [u8])] = [("model.json", saved), ("results.csv", results), ("later.csv", later)]
-  scenarios.run(main, autostart: false, files: files, scene)
-}
-
 test "check reports on each site, and changes nothing" with scenarios {
-  with_results(() => {
-    before = read_file("model.json")
-    expect run_command("check model.json results.csv") == CommandResult { stdout: first_findings }
-    expect read_file("model.json") == before
+  with_tool(() => {
+    before = read_file("small.json")
+    expect run_command("check small.json results.csv") == CommandResult { stdout: first_findings }
+    expect read_file("small.json") == before
   })
 }
 
 test "check's --max-error limits the spread, and is a finite number above 0" with scenarios {
-  with_results(() => {
-    expect run_command("check model.json results.csv --max-error 1")
+  with_tool(() => {
+    expect run_command("check small.json results.csv --max-error 1")
       == CommandResult { stdout: first_findings.replace("erratic,0.000,d3", "ok,0.000,") }
 
     for limit in ["0", "-1", "nan", "inf", "1e999", "x", ""] {
-      result = run_command("check model.json results.csv --max-error={limit}")
-      expect result.exit_code == 2 and result.stdout == "" and result.stderr.contains("--max-error")
+      result = run_command("check small.json results.csv --max-error={limit}")
+      expect_bad_command_line(result, "--max-error")
     }
   })
 }
 
 test "check refuses an older model, and one that isn't usable" with scenarios {
-  with_results(() => {
+  with_tool(() => {
     write_file("older.json", older_model)
     expect run_command("check older.json later.csv")
       == refused("older.json: this older model doesn't name its samples, so fit it again")
 
     result = run_command("check later.csv later.csv")
-    expect result.exit_code == 1 and result.stdout == ""
+    expect_refused(result, "not a usable model")
     expect result.stderr.starts_with("protein: later.csv: not a usable model: ")
   })
 }
@@ -672,23 +684,23 @@ test "check prints nothing for results that it refuses" with scenarios {
     ("h5,NORTH,", "h5,,", "line 6: a calibration scan needs a site"),
   )
 
-  with_results(() => {
+  with_tool(() => {
     write_file("bad.csv", later.replace(good, bad))
-    expect run_command("check model.json bad.csv") == refused("bad.csv: {reason}")
+    expect run_command("check small.json bad.csv") == refused("bad.csv: {reason}")
   })
 }
 
 test "fit reports a flat scan, where check reports the sample's later result" with scenarios {
   ordinary = small_loads.utf8_lossy().lines()[1].trim_prefix("t1,,,")
   file = concat([small, "X,East,12.0{",2.0".repeat(21)}\nX,East,12.5,{ordinary}\n"])
-  with_results(() => {
-    before = read_file("model.json")
+  with_tool(() => {
+    before = read_file("small.json")
     write_file("bad.csv", file)
-    expect run_command("fit bad.csv --out model.json")
+    expect run_command("fit bad.csv --out small.json")
       == refused("bad.csv: line 23: the spectrum is flat")
-    expect run_command("check model.json bad.csv --out model.json")
+    expect run_command("check small.json bad.csv --out small.json")
       == refused("bad.csv: line 24: sample X has another protein result on an earlier line")
-    expect read_file("model.json") == before
+    expect read_file("small.json") == before
   })
 }
 
@@ -707,18 +719,17 @@ const awkward_answers = """
   """
 
 test "predict gives each awkward load its own answer" with scenarios {
-  with_results(() => {
-    expect run_command("predict model.json -", input: awkward_loads)
+  with_tool(() => {
+    expect run_command("predict small.json -", input: awkward_loads)
       == CommandResult { stdout: awkward_answers }
   })
 }
 
 test "predict refuses a file whose last wavelength differs" with scenarios {
-  with_results(() => {
+  with_tool(() => {
     shifted = small_loads.replace(",1050\n", ",1050.5\n")
-    result = run_command("predict model.json -", input: shifted)
-    expect result.exit_code == 1 and result.stdout == ""
-    expect result.stderr.contains("number 21 is 1050.5, and the model's is 1050")
+    result = run_command("predict small.json -", input: shifted)
+    expect_refused(result, "number 21 is 1050.5, and the model's is 1050")
   })
 }
 
@@ -754,8 +765,8 @@ const second_findings = """
 
 test "check saves corrections that predict applies, and later results build on them"
     with scenarios {
-  with_results(() => {
-    expect run_command("check model.json results.csv --out corrected.json")
+  with_tool(() => {
+    expect run_command("check small.json results.csv --out corrected.json")
       == CommandResult { stdout: first_findings }
     expect run_command("predict corrected.json -", input: site_loads)
       == CommandResult { stdout: corrected_answers }
@@ -775,70 +786,68 @@ test "check saves corrections that predict applies, and later results build on t
     before = read_file("corrected.json")
     write_file("shifted.csv", later.replace(",1050\n", ",1051\n"))
     result = run_command("check corrected.json shifted.csv --out corrected.json")
-    expect result.exit_code == 1 and result.stdout == "" and result.stderr.contains("wavelengths")
+    expect_refused(result, "wavelengths")
     expect read_file("corrected.json") == before
   })
 }
 
 test "check saves the model even if no correction changed" with scenarios {
-  with_results(() => {
-    expect run_command("check model.json results.csv -o a.json --max-error 0.01").exit_code == 0
-    expect read_file("a.json") == read_file("model.json")
+  with_tool(() => {
+    expect run_command("check small.json results.csv -o a.json --max-error 0.01").exit_code == 0
+    expect read_file("a.json") == read_file("small.json")
 
-    expect run_command("check model.json results.csv -o b.json").exit_code == 0
+    expect run_command("check small.json results.csv -o b.json").exit_code == 0
     expect run_command("check b.json results.csv -o c.json").exit_code == 0
     expect read_file("c.json") == read_file("b.json") and read_file("b.json") != read_file("a.json")
   })
 }
 
 test "refitting drops the corrections" with scenarios {
-  with_results(() => {
-    fitted = read_file("model.json")
-    write_file("small.csv", small)
-    expect run_command("check model.json results.csv -o model.json").exit_code == 0
-    expect run_command("fit small.csv -o model.json --max-factors 6").exit_code == 0
-    expect read_file("model.json") == fitted
+  with_tool(() => {
+    fitted = read_file("small.json")
+    expect run_command("check small.json results.csv -o small.json").exit_code == 0
+    expect run_command("fit small.csv -o small.json --max-factors 6").exit_code == 0
+    expect read_file("small.json") == fitted
   })
 }
 
 test "check won't write over the results" with scenarios {
-  with_results(() => {
-    result = run_command("check model.json results.csv -o {each("results.csv", "./results.csv")}")
-    expect result.exit_code == 2 and result.stdout == ""
-    expect result.stderr.contains("--out would overwrite the results")
+  with_tool(() => {
+    result = run_command("check small.json results.csv -o {each("results.csv", "./results.csv")}")
+    expect_bad_command_line(result, "--out would overwrite the results")
     expect scenarios.read_file_bytes("results.csv") == results
   })
 }
 
 test "whatever fails, a checked model is the old one or the new one" with scenarios {
-  with_results(() => check_all_or_nothing("check model.json results.csv -o model.json"))
+  with_tool(() => check_all_or_nothing("check small.json results.csv -o small.json"))
 }
 
 test "whichever disk call fails in a check, exit code 2 means that --out is as it was"
     with scenarios {
-  out = each("model.json", "new.json")
+  out = each("small.json", "new.json")
   stays_broken = each(false, true)
-  with_results(() => {
-    expect run_command("check model.json later.csv -o wanted.json").exit_code == 0
+  with_tool(() => {
+    expect run_command("check small.json later.csv -o wanted.json").exit_code == 0
     wanted = read_file("wanted.json") else panic("no model was saved")
-    expect_honest_exit_codes("check model.json later.csv", out, wanted, stays_broken)
+    expect_honest_exit_codes("check small.json later.csv", out, wanted, stays_broken)
   })
 }
 
 // Fitting again would drop the corrections.
 test "after exit code 3, the advice is to check again" with scenarios {
-  with_results(() => {
+  with_tool(() => {
     scenarios.set_disk_fault(:error_after(1))
-    result = run_command("check model.json results.csv -o model.json")
+    result = run_command("check small.json results.csv -o small.json")
     expect result.exit_code == 3 and result.stdout == first_findings
     expect result.stderr.ends_with("; the new model may be in place, so check again\n")
   })
 }
 
 test "a check whose report can't be printed saves nothing" with scenarios {
-  with_results(() => {
+  with_tool(() => {
     checking =
-      scenarios.start_command("check model.json results.csv -o new.json", has_piped_output: true)
+      scenarios.start_command("check small.json results.csv -o new.json", has_piped_output: true)
     checking.close_output()
     expect checking.wait_for_exit(10s) == 2
     expect read_file("new.json") is none
@@ -846,29 +855,18 @@ test "a check whose report can't be printed saves nothing" with scenarios {
 }
 
 test "loads are answered by the old model or the new one while a check saves" with scenarios {
-  with_results(() => {
+  with_tool(() => {
     write_file("loads.csv", site_loads)
-    checking = "check model.json results.csv -o model.json"
-    scenarios.check_concurrent(checking, "predict model.json loads.csv")
+    checking = "check small.json results.csv -o small.json"
+    scenarios.check_concurrent(checking, "predict small.json loads.csv")
   })
 }
 
-// North drifts late, and Hill's latest two get no figures. South's b4 is scanned three times, and
-// its b1 again on the last row.
-const season: [u8] = embed "../test/data/season.csv"
-
-// Rows to add to that: five from North, which has drifted back, and two from East.
+// Rows to add to season.csv: five from North, which has drifted back, and two from East.
 const season_added: [u8] = embed "../test/data/season_added.csv"
 
 // One load each from North, South and Hill.
 const season_loads: [u8] = embed "../test/data/season_loads.csv"
-
-fn with_season(scene: fn()) {
-  with_results(() => {
-    write_file("season.csv", season)
-    scene()
-  })
-}
 
 const whole_season = """
   {findings_header}
@@ -901,7 +899,7 @@ const last_five = """
   """
 
 test "--last judges each site on its latest samples, or on all if it has no more" with scenarios {
-  with_season(() => {
+  with_tool(() => {
     for (option, findings) in [
       ("", whole_season),
       ("--last {Int.max_value()}", whole_season),
@@ -909,15 +907,15 @@ test "--last judges each site on its latest samples, or on all if it has no more
       ("--last 6", last_six),
       ("--last 5", last_five),
     ] {
-      expect run_command("check model.json season.csv {option}")
+      expect run_command("check small.json season.csv {option}")
         == CommandResult { stdout: findings }
     }
   })
 }
 
 test "corrections from the latest samples are saved, and follow a growing file" with scenarios {
-  with_season(() => {
-    expect run_command("check model.json season.csv --last 5 --out corrected.json")
+  with_tool(() => {
+    expect run_command("check small.json season.csv --last 5 --out corrected.json")
       == CommandResult { stdout: last_five }
     expect run_command("predict corrected.json -", input: season_loads) == CommandResult {
       stdout: """
@@ -948,9 +946,9 @@ test "corrections from the latest samples are saved, and follow a growing file" 
 }
 
 test "the calibration's rows at the end of the results take their sites' places" with scenarios {
-  with_season(() => {
+  with_tool(() => {
     write_file("both.csv", concat([season, small.cut('\n').1 else panic("there are rows")]))
-    expect run_command("check model.json both.csv --last 5") == CommandResult {
+    expect run_command("check small.json both.csv --last 5") == CommandResult {
       stdout: """
         {findings_header}
         East,5,0,0,,,too few,0.000,
@@ -979,18 +977,18 @@ test "a bad row refuses the results even if its sample would be set aside" with 
     ),
   )
 
-  with_season(() => {
+  with_tool(() => {
     write_file("bad.csv", season.replace(good, bad))
-    expect run_command("check model.json bad.csv --last 5 -o m") == refused("bad.csv: {reason}")
+    expect run_command("check small.json bad.csv --last 5 -o m") == refused("bad.csv: {reason}")
     expect read_file("m") is none
   })
 }
 
 test "--last is a whole number, 5 or more" with scenarios {
-  with_season(() => {
+  with_tool(() => {
     for count in ["4", "0", "-5", "5.5", "1e1", "five", "inf", ""] {
-      result = run_command("check model.json season.csv -o m --last {count}")
-      expect result.exit_code == 2 and result.stdout == "" and result.stderr.contains("--last")
+      result = run_command("check small.json season.csv -o m --last {count}")
+      expect_bad_command_line(result, "--last")
       expect read_file("m") is none
     }
   })
@@ -1056,9 +1054,9 @@ const refit_findings = """
   """
 
 test "after a refit, --last doesn't reach back past the learned samples" with scenarios {
-  with_results(() => {
-    write_file("season.csv", refit_season)
-    expect run_command("check model.json season.csv --last 6 --out corrected.json")
+  with_tool(() => {
+    write_file("refit.csv", refit_season)
+    expect run_command("check small.json refit.csv --last 6 --out corrected.json")
       == CommandResult { stdout: refit_findings }
   })
 }
@@ -1066,12 +1064,10 @@ test "after a refit, --last doesn't reach back past the learned samples" with sc
 // Line 4 is a second header, whose wavelengths are 1 lower.
 const joined_loads: [u8] = embed "../test/data/joined_loads.csv"
 
-fn expect_refused_at(line: Int, result: CommandResult) {
-  expect result.exit_code == 1 and result.stdout == "" and result.stderr.contains(": line {line}: ")
-}
-
 test "two files of loads that are joined get no answers" with scenarios {
-  with_results(() => expect_refused_at(4, run_command("predict model.json -", input: joined_loads)))
+  with_tool(() => {
+    expect_refused(run_command("predict small.json -", input: joined_loads), ": line 4: ")
+  })
 }
 
 // t2 and t3 have " for their site, which is the last column.
@@ -1082,7 +1078,7 @@ const ditto_sample: [u8] = embed "../test/data/ditto_sample.csv"
 
 test "loads with ditto marks for a name get no answers" with scenarios {
   file = each(ditto_sites, ditto_sample)
-  with_results(() => expect_refused_at(3, run_command("predict model.json -", input: file)))
+  with_tool(() => expect_refused(run_command("predict small.json -", input: file), ": line 3: "))
 }
 
 // t1 is from North. The rest spell Kırıkkale and İzmir in other ways.
@@ -1099,9 +1095,9 @@ const turkish_answers = """
   """
 
 test "a Turkish site keeps its correction in capitals" with scenarios {
-  with_results(() => {
-    write_file("season.csv", refit_season)
-    expect run_command("check model.json season.csv --last 6 --out corrected.json").exit_code == 0
+  with_tool(() => {
+    write_file("refit.csv", refit_season)
+    expect run_command("check small.json refit.csv --last 6 --out corrected.json").exit_code == 0
     expect run_command("predict corrected.json -", input: turkish_loads)
       == CommandResult { stdout: turkish_answers }
   })
@@ -1142,6 +1138,6 @@ test "of an older model's two corrections for one site, predict adds the later" 
 test "fit doesn't hold out a Turkish site as two" with scenarios {
   with_tool(() => {
     write_file("bad.csv", small.replace("North", "Kırıkkale").replace("South", "KIRIKKALE"))
-    expect_refused_at(9, run_command("fit bad.csv -o m"))
+    expect_refused(run_command("fit bad.csv -o m"), ": line 9: ")
   })
 }
