@@ -402,7 +402,7 @@ test "too few factors let another contaminant through, and the held-out error sh
   }
 }
 
-// README.md warns of this too.
+// README.md warns of this, so change both together.
 test "a very small calibration can meet the error limit and still let another contaminant through" {
   var rng = random.new(56)
   fitted = calibrate(spectra.parse(single_scans(4, wheat.wavelengths, edit rng)), 11, 15)
@@ -410,8 +410,9 @@ test "a very small calibration can meet the error limit and still let another co
   expect strangers_let_through(fitted.model, edit rng) > 0
 }
 
-// And of this. Where the results lie close together, even a poor reading of them is near.
-test "so can one that's short of factors" {
+// README.md warns of this, so change both together. Where the results lie close together, even a
+// poor reading of them is near.
+test "a calibration that's short of factors can meet the error limit and let a contaminant through" {
   var rng = random.new(1), file = "sample,site,protein,{wheat.cells(wheat.wavelengths)}\n"
   for i, usual in new_grains(edit rng, 60) {
     grain = Grain { ..usual, protein: 11.2 + 1.6 * rng.float() }
@@ -423,7 +424,7 @@ test "so can one that's short of factors" {
   expect strangers_let_through(fitted.model, edit rng) > 0
 }
 
-// And of this.
+// README.md warns of this, so change both together.
 test "a mistyped result that's kept widens the protein range and the limit on repeat scans" {
   var rng = random.new(1)
   scan = wheat.cells(Grain { protein: 12.0 }.scan(edit rng))
