@@ -3,12 +3,12 @@ import ./model { Answer }
 import ./report
 import ./rows
 import ./spectra
-import ./wheat { Grain }
+import ./wheat { Grain, Load, Row }
 
 fn model_of(text: Str) -> Model { calibrate(spectra.parse(text), 11, 20).model }
 
 fn assess(model: Model, grains: [Grain], edit rng: random.Rng) -> List<Answer> {
-  model.assess(spectra.parse_loads(wheat.loads_file(grains, edit rng)))
+  model.assess(spectra.parse_loads(wheat.scanned_loads(grains, edit rng)))
 }
 
 fn new_grains(edit rng: random.Rng, count: Size) -> List<Grain> {
@@ -17,12 +17,9 @@ fn new_grains(edit rng: random.Rng, count: Size) -> List<Grain> {
 
 // A calibration file of one scan for each sample, from five sites, with exact results.
 fn single_scans(count: Size, wavelengths: [F64], edit rng: random.Rng) -> Text {
-  var file = "sample,site,protein,{wheat.cells(wavelengths)}\n"
-  for i, grain in new_grains(edit rng, count) {
-    file.add("{i},{i % 5},{grain.protein},{wheat.cells(grain.scan(edit rng, wavelengths))}\n")
-  }
-
-  file
+  grains = new_grains(edit rng, count)
+  scans = List.filled_by(count, i => grains[i].row("{i}", "{i % 5}", edit rng, wavelengths))
+  wheat.file_of_rows(scans, wavelengths)
 }
 
 fn count_estimates(answers: [Answer]) -> Int {
@@ -70,12 +67,9 @@ test "unfamiliar grain gets no figure" {
 }
 
 fn verdict_on_two_scans(model: Model, proteins: [F64; 2]) -> verdict.Verdict {
-  var rng = random.new(1), file = "sample,{wheat.cells(wheat.wavelengths)}\n"
-  for protein in proteins {
-    file.add("A,{wheat.cells(Grain { protein }.scan(edit rng))}\n")
-  }
-
-  model.assess(spectra.parse_loads(file))[0].verdict
+  var rng = random.new(1)
+  loads = proteins.map(protein => Load { sample: "A", scan: Grain { protein }.scan(edit rng) })
+  model.assess(spectra.parse_loads(wheat.file_of_loads(loads)))[0].verdict
 }
 
 // The held-out error is 0.16, so two scans may be about 0.95 points apart.
@@ -88,26 +82,21 @@ test "scans of two different loads under one name get no figure" {
 test "noise gets no figure" (seed: u32) {
   var rng = random.new(seed)
   size = 10.0.powi(rng.between(-3, 300))
-  noise = wheat.wavelengths.map(_ => "{size * rng.normal()}").join(",")
-  loads = spectra.parse_loads("sample,{wheat.cells(wheat.wavelengths)}\nA,{noise}\n")
+  noise = wheat.wavelengths.map(_ => size * rng.normal())
+  loads = spectra.parse_loads(wheat.file_of_loads([Load { sample: "A", scan: noise }]))
   expect model_of(wheat.calibration_file(1)).assess(loads)[0].verdict == :laboratory(:unexplained)
 }
 
 test "a contaminated calibration sample doesn't let equally contaminated loads through" {
   var rng = random.new(1)
   odd = Grain { protein: 12.0, foreign: each(1.0, 5.0) }
-  model = model_of("{wheat.calibration_file(1)}X,Ashby,12,{wheat.cells(odd.scan(edit rng))}\n")
+  model = model_of(wheat.with_x(wheat.calibration_file(1), [odd], edit rng))
   expect count_estimates(assess(model, List.filled(50, odd), edit rng)) == 0
 }
 
 // A laboratory may scan one check sample every morning.
 fn with_check_sample(grain: Grain, scans: Size, edit rng: random.Rng) -> Text {
-  var file = wheat.calibration_file(1)
-  for _ in 0..scans {
-    file.add("X,Ashby,{grain.protein},{wheat.cells(grain.scan(edit rng))}\n")
-  }
-
-  file
+  wheat.with_x(wheat.calibration_file(1), List.filled(scans, grain), edit rng, grain.protein)
 }
 
 test "a sample that's scanned very often doesn't send ordinary loads to the laboratory" {
@@ -175,7 +164,7 @@ test "milder loads that an odd sample lets through are read as well as the repor
   seed = u32(each(1, 2))
   var rng = random.stream(seed, 4)
   odd = Grain { protein: 12.0, foreign: each(2.0, 5.0, 10.0) }
-  file = "{wheat.calibration_file(seed)}X,Ashby,12,{wheat.cells(odd.scan(edit rng))}\n"
+  file = wheat.with_x(wheat.calibration_file(seed), [odd], edit rng)
   if seed == 1 and odd.foreign == 10.0 {  // This one would widen the Q limit.
     expect calibrate(spectra.parse(file), 11, 15) fails Refusal.spoiled(["X"])
     return
@@ -198,10 +187,10 @@ test "one odd sample among 240 can let milder loads through, and removing it sto
   for seed in 1..=4 {
     var rng = random.new(u32(seed))
     clean = single_scans(240, wheat.wavelengths, edit rng)
-    odd = wheat.cells(Grain { protein: 12.0, foreign: 5.0 }.scan(edit rng))
+    spoiled = wheat.with_x(clean, [Grain { protein: 12.0, foreign: 5.0 }], edit rng, site: "0")
     mild = contaminated(edit rng, 1.0)
 
-    errors = figure_errors(model_of("{clean}X,0,12,{odd}\n"), mild, edit rng)
+    errors = figure_errors(model_of(spoiled), mild, edit rng)
     expect errors.all(error => error.abs() < 0.5)
     expect figure_errors(model_of(clean), mild, edit rng).is_empty()
     most_let_through = max(most_let_through, errors.size)
@@ -219,8 +208,9 @@ test "with no odd sample, a trace of contamination gets no figure" {
 
 test "a wild calibration scan that spoils the validation is named" {
   var rng = random.new(1)
-  scan = wheat.cells(Grain { protein: 12.0, foreign: 50.0 }.scan(edit rng))
-  expect model_of("{wheat.calibration_file(1)}X,Ashby,12,{scan}\n") fails Refusal.no_signal(["X"])
+  wild = Grain { protein: 12.0, foreign: 50.0 }
+  file = wheat.with_x(wheat.calibration_file(1), [wild], edit rng)
+  expect model_of(file) fails Refusal.no_signal(["X"])
 }
 
 // How many of 100 loads get a figure, though they have a band that no calibration sample has.
@@ -231,9 +221,9 @@ fn strangers_let_through(model: Model, edit rng: random.Rng) -> Int {
 
 test "a bad scan or a mistyped result that would let another contaminant through gives no model" {
   var rng = random.stream(1, 4)
-  (foreign, result) = each((0.0, 31), (10.0, 12))
-  scan = wheat.cells(Grain { protein: 12.0, foreign }.scan(edit rng))
-  file = "{wheat.calibration_file(1)}X,Ashby,{result},{scan}\n"
+  (foreign, result) = each((0.0, 31.0), (10.0, 12.0))
+  grain = Grain { protein: 12.0, foreign }
+  file = wheat.with_x(wheat.calibration_file(1), [grain], edit rng, result)
   expect strangers_let_through(learn(spectra.parse(file), 11, 20).model, edit rng) > 50
   expect model_of(file) fails Refusal.spoiled(["X"])
 }
@@ -290,10 +280,10 @@ test "whatever is wrong with one sample, it's named in a refusal or unfamiliar l
     :mistyped(typed) => (0.0, Int(typed))
   }
 
-  scan = wheat.cells(Grain { protein: 12.0, foreign }.scan(edit rng))
-  model = model_of(
-    "{wheat.calibration_file(seed)}X,{wheat.sites[site]},{result},{scan}\n"
-  ) catch Refusal(refusal) {
+  grain = Grain { protein: 12.0, foreign }
+  file =
+    wheat.with_x(wheat.calibration_file(seed), [grain], edit rng, F64(result), wheat.sites[site])
+  model = model_of(file) catch Refusal(refusal) {
     expect "{refusal}".contains("; recheck sample X")
     expect foreign > 1.0 or (result - 12).abs() > 1  // A sample that's about right is no reason.
     return
@@ -305,11 +295,10 @@ test "whatever is wrong with one sample, it's named in a refusal or unfamiliar l
 
 test "one site with nearly all the samples doesn't widen the limits" {
   var rng = random.new(1)
-  var file = "sample,site,protein,{wheat.cells(wheat.wavelengths)}\n"
-  for i, grain in new_grains(edit rng, 60) {
-    site = if i < 5 { "Small" } else { "Large" }
-    file.add("{i},{site},{grain.protein},{wheat.cells(grain.scan(edit rng))}\n")
-  }
+  grains = new_grains(edit rng, 60)
+  file = wheat.file_of_rows(List.filled_by(60, i => {
+    grains[i].row("{i}", if i < 5 { "Small" } else { "Large" }, edit rng)
+  }))
 
   odd = Grain { protein: 12.0, foreign: 1.0 }
   expect count_estimates(assess(model_of(file), List.filled(50, odd), edit rng)) == 0
@@ -320,14 +309,13 @@ const fine_wavelengths: List<F64> = List.filled_by(201, i => 850.0 + F64(i))
 
 // The grains go to the sites in turn, and each site has its own noise.
 fn scanned_at(noises: [F64], grains: [Grain], edit rng: random.Rng) -> Text {
-  var file = "sample,site,protein,{wheat.cells(fine_wavelengths)}\n"
-  for i, grain in grains {
+  scans = List.filled_by(grains.size, i => {
     site = i % noises.size
-    scan = grain.scan(edit rng, fine_wavelengths, noises[site])
-    file.add("{i},{site},{grain.protein + 0.1 * rng.normal()},{wheat.cells(scan)}\n")
-  }
+    exact = grains[i].row("{i}", "{site}", edit rng, fine_wavelengths, noises[site])
+    Row { ..exact, protein: exact.protein + 0.1 * rng.normal() }
+  })
 
-  file
+  wheat.file_of_rows(scans, fine_wavelengths)
 }
 
 type Noise = Int where 1 <= it <= 8
@@ -374,8 +362,8 @@ test "mixed instruments stop the loads that noisy ones do, and pass ordinary one
 test "among mixed instruments, one very noisy scan lets contaminated loads through unnoticed" {
   var rng = random.stream(0, 7)
   clean = scanned_at([1.0, 1.0, 5.0, 5.0], new_grains(edit rng, 119), edit rng)
-  scan = wheat.cells(Grain { protein: 12.0 }.scan(edit rng, fine_wavelengths, 10.0))
-  fitted = calibrate(spectra.parse("{clean}X,3,12,{scan}\n"), 11, 15)
+  noisy = Grain { protein: 12.0 }.row("X", "3", edit rng, fine_wavelengths, 10.0)
+  fitted = calibrate(spectra.parse(clean + noisy.line()), 11, 15)
   expect not fitted.recheck_names().has("X")
 
   odd = List.filled(100, Grain { protein: 11.0, foreign: 1.2, foreign_at: 910.0 })
@@ -413,11 +401,11 @@ test "a very small calibration can meet the error limit and still let another co
 // README.md warns of this, so change both together. Where the results lie close together, even a
 // poor reading of them is near.
 test "a calibration that's short of factors can meet the error limit and let a contaminant through" {
-  var rng = random.new(1), file = "sample,site,protein,{wheat.cells(wheat.wavelengths)}\n"
-  for i, usual in new_grains(edit rng, 60) {
-    grain = Grain { ..usual, protein: 11.2 + 1.6 * rng.float() }
-    file.add("{i},{i % 5},{grain.protein},{wheat.cells(grain.scan(edit rng))}\n")
-  }
+  var rng = random.new(1)
+  usual = new_grains(edit rng, 60)
+  file = wheat.file_of_rows(List.filled_by(60, i => {
+    Grain { ..usual[i], protein: 11.2 + 1.6 * rng.float() }.row("{i}", "{i % 5}", edit rng)
+  }))
 
   fitted = calibrate(spectra.parse(file), 11, 2)
   fitted.check_error(0.4)
@@ -427,8 +415,8 @@ test "a calibration that's short of factors can meet the error limit and let a c
 // README.md warns of this, so change both together.
 test "a mistyped result that's kept widens the protein range and the limit on repeat scans" {
   var rng = random.new(1)
-  scan = wheat.cells(Grain { protein: 12.0 }.scan(edit rng))
-  fitted = calibrate(spectra.parse("{wheat.calibration_file(1)}X,Ashby,21,{scan}\n"), 11, 15)
+  file = wheat.with_x(wheat.calibration_file(1), [Grain { protein: 12.0 }], edit rng, result: 21.0)
+  fitted = calibrate(spectra.parse(file), 11, 15)
   expect fitted.recheck_names().has("X") and fitted.model.limits.highest_protein == 21.0
   expect verdict_on_two_scans(fitted.model, [10.0, 14.0]) is :estimate(_)
   expect fitted.check_error(0.4) fails Refusal.too_poor(_, _, ["X"])
@@ -442,9 +430,8 @@ test "factors that use up the smoothed spectrum give no model, and fewer do" {
   expect calibrate(file, 11, 15) fails Refusal.nothing_left(2)
   expect calibrate(file, 5, 15) fails Refusal.nothing_left(10)
 
-  ordinary = wheat.cells(Grain { protein: 12.0 }.scan(edit rng, wavelengths))
-  odd = wheat.cells(Grain { protein: 12.0, foreign: 2.0 }.scan(edit rng, wavelengths))
-  loads = spectra.parse_loads("sample,{wheat.cells(wavelengths)}\nA,{ordinary}\nB,{odd}\n")
+  grains = [Grain { protein: 12.0 }, Grain { protein: 12.0, foreign: 2.0 }]
+  loads = spectra.parse_loads(wheat.scanned_loads(grains, edit rng, wavelengths))
   answers = calibrate(file, 5, 3).model.assess(loads)
   expect answers[0].verdict is :estimate(_)
   expect answers[1].verdict == :laboratory(:unexplained)
@@ -460,23 +447,25 @@ test "a model from few wavelengths always leaves Q something to measure" {
 }
 
 // Each spectrum is a blend of two shapes, with no noise, so two factors explain it exactly.
-fn blend(share: F64) -> Text {
-  wheat.wavelengths.map(at => "{(at / 40.0).sin() + share * (at / 25.0).cos()}").join(",")
+fn blend(share: F64) -> List<F64> {
+  wheat.wavelengths.map(at => (at / 40.0).sin() + share * (at / 25.0).cos())
 }
 
 test "rounding error sends no load to the laboratory" {
-  var file = "sample,site,protein,{wheat.cells(wheat.wavelengths)}\n"
-  for i in 0..=30 {
-    file.add("{i},{i % 5},{10.0 + F64(i) / 10.0},{blend(F64(i) / 30.0)}\n")
-  }
+  file = wheat.file_of_rows(List.filled_by(31, i => Row {
+    sample: "{i}",
+    site: "{i % 5}",
+    protein: 10.0 + F64(i) / 10.0,
+    scan: blend(F64(i) / 30.0),
+  }))
 
   model = model_of(file)
   expect model.regression.factors.size == 2
 
-  var rng = random.new(1), loads = "sample,{wheat.cells(wheat.wavelengths)}\n"
-  loads.add("wheat,{wheat.cells(Grain { protein: 12.0 }.scan(edit rng))}\n")
-  for i in 0..500 { loads.add("{i},{blend(0.2 + 0.6 * rng.float())}\n") }
-  answers = model.assess(spectra.parse_loads(loads))
+  var rng = random.new(1)
+  real = Load { sample: "wheat", scan: Grain { protein: 12.0 }.scan(edit rng) }
+  blends = List.filled_by(500, i => Load { sample: "{i}", scan: blend(0.2 + 0.6 * rng.float()) })
+  answers = model.assess(spectra.parse_loads(wheat.file_of_loads([real] + blends)))
   expect answers[0].verdict == :laboratory(:unexplained)
   expect count_estimates(answers) == 500
 }
@@ -484,8 +473,10 @@ test "rounding error sends no load to the laboratory" {
 test "other loads in the file don't affect a load's answer" {
   var rng = random.new(1)
   model = model_of(wheat.calibration_file(1))
-  file =
-    wheat.loads_file(new_grains(edit rng, 20) + [Grain { protein: 12.0, foreign: 9.0 }], edit rng)
+  file = wheat.scanned_loads(
+    new_grains(edit rng, 20) + [Grain { protein: 12.0, foreign: 9.0 }],
+    edit rng,
+  )
   lines = file.lines()
   for i, answer in model.assess(spectra.parse_loads(file)) {
     expect model.assess(spectra.parse_loads("{lines[0]}\n{lines[i + 1]}")) == [answer]

@@ -8,7 +8,7 @@ import ./main {
 }
 import ./model
 import ./spectra
-import ./wheat { Grain }
+import ./wheat { Grain, Row }
 
 const expected_report = """
   Samples: 60 from 5 sites, in 120 scans of 51 wavelengths
@@ -244,30 +244,29 @@ test "an error equal to --max-error passes, and the limit doesn't change the mod
 test "fit's other refusals come before --max-error" with scenarios {
   var rng = random.stream(1, 4)
   (foreign, result, reason) = each(
-    (0.0, 31, "badly misread samples would let unfamiliar loads get a figure"),
-    (50.0, 12, "at held-out sites, the spectra do little or no better than guessing"),
+    (0.0, 31.0, "badly misread samples would let unfamiliar loads get a figure"),
+    (50.0, 12.0, "at held-out sites, the spectra do little or no better than guessing"),
   )
 
-  scan = wheat.cells(Grain { protein: 12.0, foreign }.scan(edit rng))
+  file = wheat.with_x(known, [Grain { protein: 12.0, foreign }], edit rng, result)
   with_tool(() => {
-    write_file("bad.csv", "{known}X,Ashby,{result},{scan}\n")
+    write_file("bad.csv", file)
     expect run_command("fit bad.csv -o m --max-error 0.001")
       == refused("bad.csv: {reason}; recheck sample X")
   })
 }
 
 test "a refusal for the held-out error names every misread sample, however many" with scenarios {
-  var rng = random.new(1), file = "sample,site,protein,{wheat.cells(wheat.wavelengths)}\n"
-  var rechecks = ""
+  var rng = random.new(1), rows = List<Row>(), rechecks = ""
   for i in 0..4000 {
-    grain = wheat.random_grain(edit rng, 0.0)
+    exact = wheat.random_grain(edit rng, 0.0).row("S{i}", "{i % 3}", edit rng)
     slip = if i % 20 == 0 { 3.0 } else { 0.0 }
-    file.add("S{i},{i % 3},{grain.protein + slip},{wheat.cells(grain.scan(edit rng))}\n")
+    rows.push(Row { ..exact, protein: exact.protein + slip })
     if slip > 0.0 { rechecks.add("; recheck sample S{i}") }
   }
 
   with_tool(() => {
-    write_file("typos.csv", file)
+    write_file("typos.csv", wheat.file_of_rows(rows))
     message = run_command("fit typos.csv -o m --max-factors 3").stderr
     named = message.cut_text("{too_poor} 0.4").1 else panic("it wasn't refused for its error")
     expect named.trim().split(';').list().sorted() == rechecks.split(';').list().sorted()

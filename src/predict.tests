@@ -4,11 +4,11 @@ import random
 import unicode
 import server/scenarios { CommandResult, run_command, write_file }
 import ./main { expect_refused, older_model, refused, small_fit, small_loads, with_tool }
-import ./wheat { Grain }
+import ./wheat { Grain, Load }
 
 fn two_loads() -> Text {
   var rng = random.new(1)
-  wheat.loads_file([Grain { protein: 11.0 }, Grain { protein: 11.0, foreign: 1.0 }], edit rng)
+  wheat.scanned_loads([Grain { protein: 11.0 }, Grain { protein: 11.0, foreign: 1.0 }], edit rng)
 }
 
 test "predict answers for each load in a file or on standard input" with scenarios {
@@ -32,24 +32,24 @@ type Truck = Int where 0 <= it <= 3
 type Kind = low | high | contaminated | flat
 type Arrivals = List<(Truck, Kind)> where it.size <= 8
 
-fn scan_of(kind: Kind, edit rng: random.Rng) -> Text {
-  wheat.cells(match kind {
+fn scan_of(kind: Kind, edit rng: random.Rng) -> List<F64> {
+  match kind {
     :low => Grain { protein: 10.0 }.scan(edit rng)
     :high => Grain { protein: 14.0 }.scan(edit rng)
     :contaminated => Grain { protein: 10.0, foreign: 1.0 }.scan(edit rng)
     :flat => wheat.wavelengths.map(_ => 1.0)
-  })
+  }
 }
 
 test "a truck gets a figure just if its scans are of one clean wheat" (arrivals: Arrivals)
     with scenarios {
-  var rng = random.new(1), file = "sample,{wheat.cells(wheat.wavelengths)}\n"
-  var trucks = Map<Int, List<Kind>>()
+  var rng = random.new(1), loads = List<Load>(), trucks = Map<Int, List<Kind>>()
   for (truck, kind) in arrivals {
-    file.add("{truck},{scan_of(kind, edit rng)}\n")
+    loads.push(Load { sample: "{truck}", scan: scan_of(kind, edit rng) })
     trucks.get_or_insert(truck, []).push(kind)
   }
 
+  file = wheat.file_of_loads(loads)
   with_tool(() => {
     rows = run_command("predict known.json -", input: file).stdout.lines().map(line => "{line}")
     expect rows.size == trucks.size + 1

@@ -5,9 +5,10 @@ import ./wheat { Grain }
 
 test "the report names an odd spectrum and a mistyped result" {
   var rng = random.new(1)
-  odd = wheat.cells(Grain { protein: 12.0, foreign: 0.5 }.scan(edit rng))
-  ordinary = wheat.cells(Grain { protein: 12.0 }.scan(edit rng))
-  file = spectra.parse("{wheat.calibration_file(1)}X,Ashby,12,{odd}\nY,Brook,14,{ordinary}\n")
+  odd = Grain { protein: 12.0, foreign: 0.5 }
+  with_odd = wheat.with_x(wheat.calibration_file(1), [odd], edit rng)
+  mistyped = wheat.Row { ..Grain { protein: 12.0 }.row("Y", "Brook", edit rng), protein: 14.0 }
+  file = spectra.parse(with_odd + mistyped.line())
 
   lines = describe(calibration.calibrate(file, 11, 3)).lines()
   expect lines.has("  X: spectrum has features that the calibration lacks")
@@ -26,11 +27,8 @@ test "a mistyped result alone brings no warning of odd spectra" {
 
 // The samples that the report names, once these scans are added to an ordinary calibration.
 fn rechecks_with(protein: F64, scans: [Grain]) -> List<Text> {
-  var rng = random.new(1), file = wheat.calibration_file(1)
-  for grain in scans {
-    file.add("X,Ashby,{protein},{wheat.cells(grain.scan(edit rng))}\n")
-  }
-
+  var rng = random.new(1)
+  file = wheat.with_x(wheat.calibration_file(1), scans, edit rng, protein)
   report = describe(calibration.calibrate(spectra.parse(file), 11, 15))
   report.lines().filter(line => line.starts_with("  X: ")).map(line => "{line.trim()}")
 }
@@ -48,8 +46,8 @@ test "one scan past either limit is enough to name a sample" {
 test "a contaminated sample is named even if the model has learned it" {
   seed = u32(each(0..20))
   var rng = random.stream(seed, 4)
-  odd = wheat.cells(Grain { protein: 12.0, foreign: 5.0 }.scan(edit rng))
-  file = spectra.parse("{wheat.calibration_file(seed)}X,Ashby,12,{odd}\n")
+  odd = Grain { protein: 12.0, foreign: 5.0 }
+  file = spectra.parse(wheat.with_x(wheat.calibration_file(seed), [odd], edit rng))
   if seed is 6 | 7 | 9 | 14 | 18 {  // Here it would widen the Q limit.
     expect calibration.calibrate(file, 11, 15) fails calibration.Refusal.spoiled(["X"])
   } else {

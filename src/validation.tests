@@ -116,7 +116,8 @@ test "nothing about a site affects how it's read when it's held out" {
     cells.join(",")
   })
 
-  altered.push("C99,Crewe,50,{wheat.cells(wheat.wavelengths)}")
+  wild_row = wheat.Row { sample: "C99", site: "Crewe", protein: 50.0, scan: wheat.wavelengths }
+  altered.push(wild_row.line())
 
   before = trials_of(honest)
   after = trials_of(altered.join("\n")).filter(trial => trial.sample != "C99")

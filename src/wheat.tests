@@ -29,7 +29,7 @@ fn Grain.absorbance(self, at: F64) -> F64 {
     + 0.01 * @foreign * band(at, @foreign_at, 8.0)
 }
 
-// `noise` is a multiple of the usual instrument's.
+// `noise` is a multiple of the usual instrument's, which reads to four places.
 pub fn Grain.scan(
   self,
   edit rng: random.Rng,
@@ -38,7 +38,7 @@ pub fn Grain.scan(
 ) -> List<F64> {
   stretch = 0.8 + 0.4 * rng.float()
   shift = 0.2 * rng.normal()
-  read_at.map(at => shift + stretch * @absorbance(at) + 0.0004 * noise * rng.normal())
+  read_at.map(at => (shift + stretch * @absorbance(at) + 0.0004 * noise * rng.normal()).round_to(4))
 }
 
 pub fn random_grain(edit rng: random.Rng, tilt: F64) -> Grain {
@@ -50,23 +50,55 @@ pub fn random_grain(edit rng: random.Rng, tilt: F64) -> Grain {
   }
 }
 
-pub fn cells(numbers: [F64]) -> Text { numbers.map(number => "{number.round_to(4)}").join(",") }
+fn cells(numbers: [F64]) -> Text { numbers.map(number => "{number}").join(",") }
+
+fn header(labels: Str, read_at: [F64]) -> Text {
+  "{labels},{cells(read_at.map(at => at.round_to(4)))}\n"
+}
+
+// A row of a calibration.
+pub data Row { sample: Text, site: Text, protein: F64, scan: List<F64> }
+
+pub fn Row.line(self) -> Text { "{@sample},{@site},{@protein},{cells(@scan)}\n" }
+
+// One scan, with an exact laboratory result.
+pub fn Grain.row(
+  self,
+  sample: Str,
+  site: Str,
+  edit rng: random.Rng,
+  read_at: [F64] = wavelengths,
+  noise: F64 = 1.0,
+) -> Row {
+  Row { sample, site, protein: @protein, scan: @scan(edit rng, read_at, noise) }
+}
+
+pub fn file_of_rows(rows: [Row], read_at: [F64] = wavelengths) -> Text {
+  header("sample,site,protein", read_at) + rows.map(row => row.line()).join("")
+}
+
+// A row of a file that has no sites or results.
+pub data Load { sample: Text, scan: List<F64> }
+
+pub fn file_of_loads(loads: [Load], read_at: [F64] = wavelengths) -> Text {
+  header("sample", read_at) + loads.map(load => "{load.sample},{cells(load.scan)}\n").join("")
+}
 
 // Five sites of twelve samples, each scanned twice. `label` gives a sample's laboratory result.
 pub fn labeled_file(seed: u32, label: fn(Grain) -> F64) -> Text {
-  var rng = random.new(seed), file = "sample,site,protein,{cells(wavelengths)}\n"
+  var rng = random.new(seed), rows = List<Row>()
   for site in sites {
     tilt = 0.002 * rng.normal()
     for number in 1..=12 {
       grain = random_grain(edit rng, tilt)
-      protein = label(grain).to_fixed(2)
+      protein = label(grain).round_to(2)
       for _ in 0..2 {
-        file.add("{site[..1]}{number},{site},{protein},{cells(grain.scan(edit rng))}\n")
+        rows.push(Row { ..grain.row("{site[..1]}{number}", site, edit rng), protein })
       }
     }
   }
 
-  file
+  file_of_rows(rows)
 }
 
 pub fn calibration_file(seed: u32) -> Text {
@@ -74,9 +106,24 @@ pub fn calibration_file(seed: u32) -> Text {
   labeled_file(seed, grain => grain.protein + 0.1 * laboratory.normal())
 }
 
-// One scan of each grain, named by its position.
-pub fn loads_file(grains: [Grain], edit rng: random.Rng) -> Text {
-  var file = "sample,{cells(wavelengths)}\n"
-  for i, grain in grains { file.add("{i},{cells(grain.scan(edit rng))}\n") }
-  file
+// Adds a sample called X to a calibration, with a scan of each of these grains.
+pub fn with_x(
+  file: Str,
+  scans: [Grain],
+  edit rng: random.Rng,
+  result: F64 = 12.0,
+  site: Str = "Ashby",
+) -> Text {
+  lines = scans.map(grain => Row { ..grain.row("X", site, edit rng), protein: result }.line())
+  "{file}{lines.join("")}"
+}
+
+// A file of loads with one scan of each grain, named by its position.
+pub fn scanned_loads(grains: [Grain], edit rng: random.Rng, read_at: [F64] = wavelengths) -> Text {
+  loads = List.filled_by(grains.size, i => Load {
+    sample: "{i}",
+    scan: grains[i].scan(edit rng, read_at),
+  })
+
+  file_of_loads(loads, read_at)
 }
