@@ -1,33 +1,11 @@
 import random
 import ./bad_file { BadFile, Problem }
-import ./pls { Factor, Regression }
 import ./spectra
-import ./verdict { Limits }
 
-// It reads a rising spectrum as exactly 12, and gives a falling or a flat one no figure.
+// With no slope, it reads a rising spectrum as exactly 12.
 const uncorrected = Model {
-  wavelengths: [1.0, 2.0, 3.0, 4.0, 5.0],
-  window: 5,
-  limits: Limits {
-    distance: 9.0,
-    residual: 0.5,
-    lowest_protein: 9.0,
-    highest_protein: 15.0,
-    repeat_gap: 0.5,
-  },
+  ..model.five_wavelength_model([1.0, 2.0, 3.0, 4.0, 5.0], slope: 0.0),
   learned: ["Müller 1", "K2"],
-  regression: Regression {
-    mean_spectrum: [-1.26, -0.63, 0.0, 0.63, 1.26],
-    mean_protein: 12.0,
-    factors: [
-      Factor {
-        weights: [0.0, 0.0, 1.0, 0.0, 0.0],
-        loadings: [-2.0, 0.5, 1.0, 0.5, -2.0],
-        slope: 0.0,
-        score_variance: 1.0,
-      },
-    ],
-  },
 }
 
 const rising = "1,2,3,4,5"
@@ -227,7 +205,8 @@ fn file_of(all: [Row]) -> Spectra {
   results_of(lines.join(""))
 }
 
-// This follows the ticket's words, with the correction added to each difference.
+// This follows README.md's table of statuses, for a --max-error of 0.25. Unlike the code, it adds
+// the correction to each difference.
 fn plain_outcome(all: [Row], present: F64) -> (Status, F64) {
   differences = all.filter(row => row.shape is :ordinary).map(row => 12.0 + present - row.protein)
   n = F64(differences.size)

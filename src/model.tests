@@ -1,30 +1,35 @@
 import ./pls { Factor }
 import ./spectra
 
-// It reads protein from the middle wavelength, and a straight rising spectrum as 12.
-const model = Model {
-  wavelengths: [850.0, 852.0, 854.0, 856.0, 858.0],
-  window: 5,
-  limits: Limits {
-    distance: 9.0,
-    residual: 0.5,
-    lowest_protein: 9.0,
-    highest_protein: 15.0,
-    repeat_gap: 0.5,
-  },
-  regression: Regression {
-    mean_spectrum: [-1.26, -0.63, 0.0, 0.63, 1.26],
-    mean_protein: 12.0,
-    factors: [
-      Factor {
-        weights: [0.0, 0.0, 1.0, 0.0, 0.0],
-        loadings: [-2.0, 0.5, 1.0, 0.5, -2.0],
-        slope: 10.0,
-        score_variance: 1.0,
-      },
-    ],
-  },
+// It reads a straight rising spectrum as 12, and gives a falling or a flat one no figure. `slope`
+// is how much the middle wavelength adds to a figure.
+pub fn five_wavelength_model(wavelengths: [F64], slope: F64) -> Model {
+  Model {
+    wavelengths,
+    window: 5,
+    limits: Limits {
+      distance: 9.0,
+      residual: 0.5,
+      lowest_protein: 9.0,
+      highest_protein: 15.0,
+      repeat_gap: 0.5,
+    },
+    regression: Regression {
+      mean_spectrum: [-1.26, -0.63, 0.0, 0.63, 1.26],
+      mean_protein: 12.0,
+      factors: [
+        Factor {
+          weights: [0.0, 0.0, 1.0, 0.0, 0.0],
+          loadings: [-2.0, 0.5, 1.0, 0.5, -2.0],
+          slope,
+          score_variance: 1.0,
+        },
+      ],
+    },
+  }
 }
+
+const model = five_wavelength_model([850.0, 852.0, 854.0, 856.0, 858.0], slope: 10.0)
 
 fn assess(text: Str) -> List<Answer> { model.assess(spectra.parse_loads(text)) }
 
