@@ -1,5 +1,6 @@
 // Turns spectra with laboratory results into a model.
 
+import ./limits
 import ./model { Model }
 import ./pls { Regression }
 import ./preprocess { Preprocessor, Window }
@@ -183,8 +184,14 @@ fn learn(file: Spectra, window: Window, max_factors: Int) -> Calibration {
   }
 
   regression.factors.truncate(factors)
-  limits = learn_limits(known, regression, errors[factors])
-  model = Model { wavelengths: file.wavelengths, window, limits, learned, regression }
+  model = Model {
+    wavelengths: file.wavelengths,
+    window,
+    limits: learn_limits(known, regression, errors[factors]),
+    learned,
+    regression,
+  }
+
   if not model.leaves_a_residual() { fail Refusal.nothing_left(factors) }
 
   Calibration { model, references: known, trials, errors }
@@ -199,5 +206,5 @@ fn learn_limits(known: References, regression: Regression, typical_error: F64) -
   }
 
   readings = known.all.map(reference => reference.scans.map(scan => regression.read(scan)))
-  Limits.learn(readings, known.all.map(reference => reference.protein), typical_error)
+  limits.learn(readings, known.all.map(reference => reference.protein), typical_error)
 }

@@ -1,6 +1,7 @@
 // A finished calibration, and the answers that it gives for new loads.
 
 import json { Json }
+import ./limits { rounding_residual }
 import ./names { name_key }
 import ./pls { Reading, Regression }
 import ./preprocess { Preprocessor, Window }
@@ -31,7 +32,7 @@ pub fn Model.leaves_a_residual(self) -> Bool {
   any at in 0..@wavelengths.size {
     @read(preprocessor, List.filled_by(@wavelengths.size, i => if i == at { 1.0 } else { 0.0 }))
         is some(reading)
-      and reading.residual > verdict.rounding_residual
+      and reading.residual > rounding_residual
   }
 }
 

@@ -1,10 +1,10 @@
 // Cross-validation: holds out each site in turn, and chooses the number of factors from the errors.
 
 import parallel
+import ./limits
 import ./pls { Reading, Regression }
 import ./references { Reference, References }
-import ./rows { mean }
-import ./verdict
+import ./rows { mean, median_by_sample }
 
 // More factors must do better than this ratio to be worth it, since they also fit more noise.
 const close_enough = 1.05
@@ -133,7 +133,7 @@ pub fn wild(trials: [Trial], most: Size) -> List<Text> {
   var samples = Set<Text>()
   for factors in 0..=most {
     misses = trials.map(trial => trial.errors(factors).map(error => error.abs()))
-    limit = wild_error * verdict.median(misses)
+    limit = wild_error * median_by_sample(misses)
     for i, trial in trials {
       if mean(misses[i]) > limit { samples.add(trial.sample) }
     }
@@ -145,7 +145,7 @@ pub fn wild(trials: [Trial], most: Size) -> List<Text> {
 // The samples with a feature that no other site has. The final model may have learned to explain
 // it.
 pub fn unexplained(trials: [Trial], factors: Size) -> List<Trial> {
-  limit = far_past * verdict.residual_limit(trials.map(trial => trial.readings(factors)))
+  limit = far_past * limits.residual_limit(trials.map(trial => trial.readings(factors)))
   trials.filter(trial => trial.readings(factors).any(reading => reading.residual > limit))
 }
 
