@@ -7,7 +7,7 @@ import ./preprocess { Preprocessor, Window }
 import ./references { References }
 import ./samples
 import ./spectra { Spectra }
-import ./validation { Trial }
+import ./validation { Trial, most_factors_tried }
 import ./verdict { Limits }
 
 // Wild samples may widen the Q limit this many times. A fit to the others varies a few times over
@@ -85,7 +85,7 @@ pub fn calibrate(file: Spectra, window: Window, max_factors: Int) -> Calibration
   // If the samples that aren't wild give no model by themselves, the fit stands.
   claim if learn(file, window, max_factors) returns whole
       and learn(
-        file.without(validation.wild(whole.trials, whole.errors.size - 1)),
+        file.without(validation.wild(whole.trials, most_factors_tried(whole.errors))),
         window,
         max_factors,
       ) fails Refusal(_) {
@@ -93,7 +93,7 @@ pub fn calibrate(file: Spectra, window: Window, max_factors: Int) -> Calibration
   }
 
   fitted = learn(file, window, max_factors)
-  suspects = validation.wild(fitted.trials, fitted.errors.size - 1)
+  suspects = validation.wild(fitted.trials, most_factors_tried(fitted.errors))
   if suspects.is_empty() { return fitted }
 
   // If the others give no model, there's nothing to compare with.
@@ -179,7 +179,7 @@ fn learn(file: Spectra, window: Window, max_factors: Int) -> Calibration {
   factors = validation.choose_factors(errors)
   if factors == 0 {
     // One wild scan can cause this. It stands out best with many factors, which read the rest well.
-    suspects = validation.misread(trials, errors.size - 1)
+    suspects = validation.misread(trials, most_factors_tried(errors))
     fail Refusal.no_signal(suspects.map(trial => trial.sample))
   }
 

@@ -159,6 +159,13 @@ pub fn errors_by_factors(trials: [Trial]) -> List<F64> {
   List.filled_by(count, factors => typical_error(trials, factors))
 }
 
+// Takes the errors by the number of factors, which start with the one for no factors.
+pub fn most_factors_tried(errors: [F64]) -> Size {
+  claim result + 1 == errors.size
+
+  errors.size - 1
+}
+
 pub spec fn is_fewest_within_5_percent(errors: [F64], factors: Int) -> Bool {
   0 <= factors < errors.size
     and errors.min() is some(best)
