@@ -6,7 +6,6 @@ import ./latest
 import ./model { Correction, Model }
 import ./names { name_key }
 import ./preprocess { Preprocessor }
-import ./references
 import ./rows { mean, sum_of_squares }
 import ./samples { Sample, Samples }
 import ./spectra { Spectra }
@@ -119,16 +118,19 @@ fn tally(model: Model, results: Spectra, last: Int? = none) -> Map<Text, Tally> 
 
 // Counts each sample that isn't set aside once, as learned, as compared or as for the laboratory.
 fn count_by_site(model: Model, gathered: Samples, aside: Set<Text>) -> Map<Text, Tally> {
+  claim if succeeds { compares_rightly(result, gathered, aside, model) }
+  claim if succeeds { gathered.by_name.all((_, sample) => has_results(sample)) }
+
   preprocessor = Preprocessor(model.wavelengths, model.window)
   learned = Set.of(model.learned.map(name => name_key(name)))
   var tallies = Map<Text, Tally>()
   for name, sample in gathered.by_name {
     invariant is_counted_so_far(tallies, gathered, aside, _rest)
-    invariant has_results_so_far(gathered, _rest)
+    invariant every done, source in gathered.by_name { _rest.has(done) or has_results(source) }
     invariant compares_rightly(tallies, gathered, aside, model)
 
     // A sample that's set aside can still refuse the file, and still sets the sites' order.
-    protein = references.laboratory_result(sample)
+    protein = samples.laboratory_result(sample.scans)
     edit counts = tallies.get_or_insert(name_key(sample.site), Tally { site: sample.site })
     if aside.has(name) { continue }
 

@@ -3,8 +3,8 @@
 import ./bad_file { BadFile }
 import ./preprocess { Preprocessor }
 import ./rows { Row, mean_row }
-import ./samples { Sample, Samples }
-import ./spectra { Protein, Scan }
+import ./samples { Sample, Samples, laboratory_result }
+import ./spectra { Protein }
 
 pub data Reference {
   name: Text,
@@ -57,39 +57,19 @@ fn prepare_sample(name: Str, sample: Sample, preprocessor: Preprocessor) -> Refe
     result.name == name and result.is_made_from(sample, preprocessor)
   }
 
-  protein = first_result(sample)
-  scans = sample.scans.map(scan => {
-    check_result(scan, protein)
-    preprocessor.apply(scan.absorbances)
-      else fail BadFile { line: scan.line, problem: :flat_spectrum }
-  })
+  var scans = List<Row>()
+  for at, scan in sample.scans {
+    row = preprocessor.apply(scan.absorbances) else {
+      // The sample's first bad line is the one to report, so a bad result up to here comes first.
+      _ = laboratory_result(sample.scans[..=at])
+      fail BadFile { line: scan.line, problem: :flat_spectrum }
+    }
 
+    scans.push(row)
+  }
+
+  protein = laboratory_result(sample.scans)
   Reference { name, site: sample.site, protein, scans, mean_scan: mean_row(scans) }
-}
-
-// Holds a sample to all that a calibration asks of it, except that its scans may be flat.
-pub fn laboratory_result(sample: Sample) -> Protein {
-  require not sample.scans.is_empty()
-  claim if succeeds {
-    sample.site != "" and every scan in sample.scans { scan.protein == result }
-  }
-
-  protein = first_result(sample)
-  for scan in sample.scans { check_result(scan, protein) }
-  protein
-}
-
-fn first_result(sample: Sample) -> Protein {
-  line = sample.scans[0].line
-  if sample.site.is_empty() { fail BadFile { line, problem: :no_site } }
-  sample.scans[0].protein else fail BadFile { line, problem: :no_protein }
-}
-
-fn check_result(scan: Scan, protein: Protein) {
-  repeated = scan.protein else fail BadFile { line: scan.line, problem: :no_protein }
-  if repeated != protein {
-    fail BadFile { line: scan.line, problem: :two_proteins(scan.sample) }
-  }
 }
 
 // Each site is listed once, in the order of its first sample.

@@ -1,3 +1,4 @@
+import ./bad_file { Problem }
 import ./helpers { all_near }
 import ./samples
 import ./spectra
@@ -28,6 +29,25 @@ test "a scan that can't be learned from is refused" {
     line: 3,
     problem: :flat_spectrum,
   }
+}
+
+test "of a sample's flat scan and its bad result, the one on the earlier line is reported" {
+  (flat, rising) = ("1,1,1,1,1", "1,2,3,4,5")
+  (rows, line, problem) = each(
+    ("A,North,12,{flat}\nA,North,13,{rising}\n", 2, Problem.flat_spectrum),
+    ("A,North,12,{flat}\nA,North,,{rising}\n", 2, Problem.flat_spectrum),
+    ("A,North,,{rising}\nA,North,12,{flat}\n", 2, Problem.no_protein),
+    // If they're on one line, it's the result.
+    ("A,North,12,{rising}\nA,North,13,{flat}\n", 3, Problem.two_proteins("A")),
+    ("A,,12,{flat}\n", 2, Problem.no_site),
+  )
+
+  _ = prepare_rows(rows) catch BadFile(refusal) {
+    expect refusal == BadFile { line, problem }
+    return
+  }
+
+  panic("the rows were accepted")
 }
 
 test "holding out a site takes every scan of its samples" {

@@ -2,7 +2,7 @@
 
 import ./bad_file { BadFile }
 import ./names { Spellings }
-import ./spectra { Scan }
+import ./spectra { Protein, Scan }
 
 pub data Sample { site: Text, scans: List<Scan> }
 
@@ -54,4 +54,24 @@ fn check_spellings(scans: [Scan]) {
     samples.refuse_respelling(scan.sample, scan.line)
     sites.refuse_respelling(scan.site, scan.line)
   }
+}
+
+// The result that one sample's scans all give. In a calibration and in the file that `check` reads,
+// each needs a site and that result.
+pub fn laboratory_result(scans: [Scan]) -> Protein {
+  require not scans.is_empty()
+  claim if succeeds {
+    every scan in scans { scan.site != "" and scan.protein == result }
+  }
+
+  for scan in scans {
+    line = scan.line
+    if scan.site.is_empty() { fail BadFile { line, problem: :no_site } }
+    if scan.protein is none { fail BadFile { line, problem: :no_protein } }
+    if scan.protein != scans[0].protein {
+      fail BadFile { line, problem: :two_proteins(scan.sample) }
+    }
+  }
+
+  scans[0].protein else panic("every scan has a result")
 }

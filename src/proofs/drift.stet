@@ -1,4 +1,4 @@
-// What holds at each turn of `count_by_site`'s loop, and what's proved of two calls together.
+// The terms of `count_by_site`'s proof, and the rules that are about two calls together.
 
 part of drift
 
@@ -14,12 +14,8 @@ spec fn is_counted_so_far(
     == gathered.by_name.entry_list().count(entry => not aside.has(entry.key))
 }
 
-// Each sample that the loop has passed has a site and a result.
-spec fn has_results_so_far(gathered: Samples, rest: SpecMap<Text, Sample>) -> Bool {
-  every name, sample in gathered.by_name {
-    rest.has(name)
-      or (sample.site != "" and every scan in sample.scans { scan.protein is not none })
-  }
+spec fn has_results(sample: Sample) -> Bool {
+  sample.site != "" and every scan in sample.scans { scan.protein is not none }
 }
 
 // A site's comparisons are of its own samples, and of none that's learned or set aside.
