@@ -46,7 +46,7 @@ pub type Spellings { by_key: Map<Text, Text> }
 pub fn Spellings.new() -> Spellings { Spellings { by_key: Map() } }
 
 // Returns the name's first spelling, which is this one if the name is new.
-pub fn Spellings.first_of(edit self, name: Str) -> Text {
+pub fn Spellings.first_of(edit self, name: Str) -> edit Text {
   @by_key.get_or_insert(name_key(name), name)
 }
 
