@@ -120,6 +120,7 @@ fn tally(model: Model, results: Spectra, last: Int? = none) -> Map<Text, Tally> 
 fn count_by_site(model: Model, gathered: Samples, aside: Set<Text>) -> Map<Text, Tally> {
   claim if succeeds { compares_rightly(result, gathered, aside, model) }
   claim if succeeds { gathered.by_name.all((_, sample) => has_results(sample)) }
+  claim if succeeds { is_counted_so_far(result, gathered, aside, rest: SpecMap()) }
 
   preprocessor = Preprocessor(model.wavelengths, model.window)
   learned = Set.of(model.learned.map(name => name_key(name)))
