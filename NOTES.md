@@ -29,28 +29,33 @@
 ## Other rules
 
 ### Files
-- One bad row refuses the whole file, and the message gives its line. So does a column that isn't
-  `sample`, `site`, `protein` or a wavelength, since it may be a mistyped wavelength.
+- A column that isn't `sample`, `site`, `protein` or a wavelength refuses the file, since it may be a
+  mistyped wavelength.
+- No sample can be called `sample`, `site` or `protein`, in any spelling, since its row would pass for a header.
 - A row can't be told from a header if its site or protein is `sample`, every other cell is a column's name
   or a number, and the numbers all rise or all fall. It refuses the file, though it could be a load that's
   named by a number and has a spectrum with no peak.
 - Wavelengths must rise or fall from left to right, and may be unevenly spaced. They're compared as
   numbers, so 850 and 850.0 are the same.
 - Every row of a calibration or of results needs a site, and a `protein` above 0 and below 100. Repeat scans
-  must give the same result. A flat spectrum refuses a calibration.
+  must give the same result. A flat spectrum refuses a calibration, but not results. A load's `protein`
+  may hold any note, quoted as CSV requires.
 - If a sample has a flat scan and then a missing or different result, `fit` reports the flat scan's line,
   and `check` reports the result's.
-- A sample whose site is blank on only some of its rows refuses the file.
+- A sample that's listed at two sites refuses the file. So does one whose site is blank on only some rows.
 
 ### Names
 - Spaces around a name are dropped. A name with nothing visible in it is blank, and one with a control
   character refuses the file.
 - Two spellings are one name if they differ only in case, in invisible characters or in the kind or number
   of spaces between their words. Any other difference makes two names, even `A1` and `A 1`, or a hyphen and
-  a dash.
-- Two spellings of one sample or site refuse a file, except for the sites of loads, even within one load.
-- A ditto mark's quotation marks may be single or double, and have spaces between them. `""` is CSV's empty
-  cell, so it's blank. Other signs, such as `»` or `〃`, are names.
+  a dash, or `Muş` and `Mus`.
+- `I`, `ı`, `İ` and `i` differ only in case, since a name doesn't say its language. That holds for the names
+  in a model that's already saved too.
+- Two spellings of one sample or site refuse a file. The sites of loads are the exception, and may be
+  spelled in two ways even within one load.
+- A ditto mark is a name of nothing but quotation marks, single or double, straight or curly, with or without
+  spaces between them. `""` is CSV's empty cell, so it's blank. `Hill "B"`, `»` and `〃` are names.
 - A name may begin or end with a line break, but not if it also begins or ends with a comma, as a row
   that's cut short would. Such a row inside a load's `protein` can't be told from a note.
 - A name that a spreadsheet would run as a formula is printed in CSV with `'` before it.
@@ -59,15 +64,22 @@
 - A calibration needs two sites. No model is saved if guessing the mean protein comes within 5% of the
   best held-out error.
 - No more factors are tried than every held-out fit can find.
-- The Q limit is never below 1e-16, so that rounding error can't cross it.
-- A sample is wild if its held-out error is over eight times the median, with any number of factors.
+- The Q and T² limits are three robust standard deviations above the calibration scans' median, on a
+  cube-root scale. The Q limit is capped at the largest Q times 1 + 30 / samples, or times 4 if that's less.
+  It's never below 1e-16, so that rounding error can't cross it.
+- A sample is wild, or wildly misread, if its held-out error is over eight times the median, with any number
+  of factors. `fit` finds how far such samples widen the Q limit by fitting again without them.
 - `--max-error` is a finite number above 0. `fit` compares the chosen factors' unrounded error with it after
   every other reason to refuse. It has no say in choosing the factors, or in the fit without wild samples.
+  A refusal for it gives just the error and any misread samples.
 - A calibration sample is named for a recheck if a scan is past a limit, or is misread by more than
-  three held-out errors, or has a held-out Q that's ten times the limit of all the held-out scans.
+  three held-out errors, or has a held-out Q that's ten times the limit of all the held-out scans. The model
+  still learns from it.
 
 ### Models and answers
-- `predict` and `check` refuse a model in which a correction is outside −1 to 1.
+- A load's scans disagree if one is more than three held-out errors from their mean.
+- `predict` and `check` refuse a model in which a correction is outside −1 to 1. A program from before
+  `check` existed refuses today's models.
 - If an older model has two corrections for what is now one site, such as `Kırıkkale` and `KIRIKKALE`, the
   later stands. That's the one for the spelling that was corrected second.
 - A correction that's too small to print still counts as one, and its reason reads `site correction 0.000`.
@@ -75,7 +87,12 @@
 - `fit` and `check` print their report first, so a report doesn't show that the model was saved.
 
 ### Checking
-- Results with no samples are refused.
+- Results may come from one site, but are refused if they have no samples.
+- A sample is `learned` in any spelling, and from any site. A status is judged before rounding.
+- `--out` may be the model that's being checked. Sites that aren't in the results keep their corrections.
+- Under `--last`, a sample takes one place, however often it was scanned. Its first row says how late it is,
+  and all its scans stay with it. One that's set aside can still refuse the file by a bad row.
+- Sites are reported in their order of first appearance in the whole file.
 - `check`'s `--max-error` limits only a site's spread, so it never stops `--out` from saving.
-- `--last 5.0`, or a number above 2^63 − 1, exits with 2.
+- `--last` takes a whole number, so `5.0` exits with 2, and so does a number above 2^63 − 1.
 - `check` spells sites and samples as the results do.
